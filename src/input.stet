@@ -1,0 +1,41 @@
+// What the input files have in common.
+import unicode
+
+// A mistake that makes a whole file unusable. It has no line number if something is missing.
+pub data Mistake { line_number: Int?, message: Text }
+
+pub data Line { number: Int, text: Text }
+
+pub fn Line.mistake(self, message: Str) -> Mistake { Mistake { line_number: @number, message } }
+
+pub fn Line.is_comment(self) -> Bool { @text.starts_with("#") }
+
+// Returns the lines that aren't blank, with one space between their words and none at the ends.
+pub fn read_lines(contents: [u8]) -> List<Line> {
+  var lines = List<Line>(), number = 0
+  for bytes in contents.split('\n') {
+    number += 1
+    typed = bytes.utf8()
+      else fail Mistake { line_number: number, message: "this line isn't UTF-8 text" }
+
+    // Files that were joined together can have a byte-order mark on any line.
+    line = Line { number, text: unicode.words(typed.trim_prefix("\u{feff}")).join(" ") }
+    if line.text.chars.any(char => char.is_unsafe_to_print()) {
+      fail line.mistake("this line has a control character or a text direction mark")
+    }
+
+    if not line.text.is_empty() { lines.push(line) }
+  }
+
+  lines
+}
+
+test "spacing is tidied, and blank lines are counted but left out" {
+  expect read_lines("\u{feff}  Praise\tthe\u{a0} Lord \r\n\r\nAmen")
+    == [Line { number: 1, text: "Praise the Lord" }, Line { number: 3, text: "Amen" }]
+}
+
+test "a line that can't be printed is refused" {
+  expect read_lines(['a', '\n', 0xe9]) fails Mistake { line_number: some(2), .. }
+  expect read_lines("a\n\nb\u{1b}[2J") fails Mistake { line_number: some(3), .. }
+}

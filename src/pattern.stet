@@ -1,0 +1,86 @@
+// A chant's pattern, which has a melody for each half of a verse:
+//
+//     first:  c | ^d (c) ~c
+//     second: c | b c ^a (g) ~g
+import ./input { Line, Mistake }
+
+// A melody can be sung with no syllable on an optional note.
+pub table NoteKind | is_optional: Bool {
+  reciting         | true   // The repeated note, which takes any number of syllables.
+  plain            | false  // Takes one syllable.
+  accented         | false  // Takes one stressed syllable.
+  spare            | true   // Takes one syllable, or else is left out.
+  slurred          | true   // Takes one syllable, or else is sung on the syllable before.
+}
+
+pub data Note { pitch: Text, kind: NoteKind }
+
+// Note 0 is the reciting note, and the notes of the ending count from 1.
+pub type Melody = List<Note> where is_melody(it)
+
+pub data Pattern { first: Melody, second: Melody }
+
+// The ending's first note is never optional, so that there's always a place to leave the reciting
+// note.
+fn is_melody(notes: [Note]) -> Bool {
+  notes.size >= 2
+    and notes[0].kind == :reciting
+    and not notes[1].kind.is_optional
+    and notes[1..].all(note => note.kind != :reciting)
+}
+
+const signs = ascii_set("|^~()")
+
+fn parse_note(word: Str) -> Note? {
+  note = if word.strip_prefix("^") is some(pitch) {
+    Note { pitch, kind: :accented }
+  } else if word.strip_prefix("~") is some(pitch) {
+    Note { pitch, kind: :slurred }
+  } else if word.strip_prefix("(") is some(rest) {
+    Note { pitch: try rest.strip_suffix(")"), kind: :spare }
+  } else {
+    Note { pitch: word, kind: :plain }
+  }
+
+  if note.pitch.is_empty() or note.pitch.find_in(signs) is not none { none } else { note }
+}
+
+fn parse_melody(line: Line, text: Str) -> Melody {
+  (before, some(ending)) =
+    text.cut('|') else fail line.mistake("expected a | between the reciting note and the ending")
+
+  reciting = before.trim()
+  if reciting.has(' ') or parse_note(reciting)?.kind != :plain {
+    fail line.mistake("expected one reciting note before the |")
+  }
+
+  var notes: List<Note> = [Note { pitch: reciting, kind: :reciting }]
+  for word in ending.words() {
+    note = parse_note(word)
+      else fail line.mistake("\"{word}\" isn't a note: write it like g, ^g, (g) or ~g")
+    notes.push(note)
+  }
+
+  Melody.of(notes) else fail line.mistake("the ending has to begin with a plain or accented note")
+}
+
+fn find_melody(lines: [Line], half: Str) -> Melody {
+  label = "{half}:"
+  match lines.filter(line => line.text.starts_with(label)) {
+    [line] => parse_melody(line, line.text.trim_prefix(label))
+    [] => fail Mistake { line_number: none, message: "no line begins with \"{label}\"" }
+    [_, again, ..] => fail again.mistake("the {half} half already has a melody")
+  }
+}
+
+pub fn parse(lines: [Line]) -> Pattern {
+  for line in lines {
+    if not (line.is_comment()
+        or line.text.starts_with("first:")
+        or line.text.starts_with("second:")) {
+      fail line.mistake("expected \"first:\" or \"second:\"")
+    }
+  }
+
+  Pattern { first: find_melody(lines, "first"), second: find_melody(lines, "second") }
+}

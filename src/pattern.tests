@@ -1,0 +1,38 @@
+fn parse_text(text: Str) -> Pattern { parse(input.read_lines(text)) }
+
+fn refusal(text: Str) -> Text {
+  _ = parse_text(text) catch e { return "{e.line_number else 0}: {e.message}" }
+  "accepted"
+}
+
+test "reads each kind of note, with the halves in either order" {
+  pattern = parse_text("# A tone\nsecond:f#|sol\nfirst: c | b ^d (c) ~Bb\n")
+  expect pattern.first.map(note => note.pitch).join(" ") == "c b d c Bb"
+  expect pattern.first.map(note => note.kind) == [:reciting, :plain, :accented, :spare, :slurred]
+  expect pattern.second
+    == [Note { pitch: "f#", kind: :reciting }, Note { pitch: "sol", kind: :plain }]
+}
+
+test "each half needs exactly one melody" {
+  expect refusal("") == "0: no line begins with \"first:\""
+  expect refusal("first: c | d") == "0: no line begins with \"second:\""
+  expect refusal("first: c | d\nfirst: c | e") == "2: the first half already has a melody"
+  expect refusal("first: c | d\nthird: c | e") == "2: expected \"first:\" or \"second:\""
+}
+
+test "a melody needs a reciting note and a bar" {
+  expect refusal("first: c d") == "1: expected a | between the reciting note and the ending"
+  expect refusal("first: {each("", "a c", "^c", "(c)")} | d")
+    == "1: expected one reciting note before the |"
+}
+
+test "an ending can't be empty or begin with an optional note" {
+  expect refusal("first: c | {each("", "(d) c", "~d c")}")
+    == "1: the ending has to begin with a plain or accented note"
+}
+
+test "a note has a pitch and at most one sign" {
+  word = each("^", "()", "(d", "d)", "^~d", "d^", "|")
+  expect refusal("first: c | d {word}")
+    == "1: \"{word}\" isn't a note: write it like g, ^g, (g) or ~g"
+}
