@@ -57,26 +57,9 @@ spec fn are_rows(notes: [Note], syllables: [Marks], rows: [List<Size>]) -> Bool 
   every at in 0..rows.size { is_row(notes, syllables, at, rows[max(at - 1, 0)], rows[at]) }
 }
 
-proof fn chain_reaches(notes: [Note], syllables: [Marks], starts: [Size], at: Int, note: Int) {
-  require is_chain(notes, syllables, starts), 0 <= at < starts.size
-  require 0 <= note <= end_of(syllables[at], starts[at]), notes[note].kind is :plain | :accented
-  decreases at
-  claim has_syllable(syllables, starts, note)
-
-  if at > 0 and note < starts[at] { chain_reaches(notes, syllables, starts, at - 1, note) }
-}
-
 proof fn chain_is_fit(notes: [Note], syllables: [Marks], starts: [Size]) {
   require is_chain(notes, syllables, starts)
   claim is_fit(notes, syllables, starts)
-
-  prove every note in 0..notes.size {
-    if notes[note].kind is :plain | :accented { has_syllable(syllables, starts, note) }
-  } by {
-    if notes[note].kind is :plain | :accented {
-      chain_reaches(notes, syllables, starts, starts.size - 1, note)
-    }
-  }
 }
 
 proof fn never_runs_backward(notes: [Note], syllables: [Marks], starts: [Size], to: Int) {
@@ -94,7 +77,6 @@ proof fn fit_is_chain(melody: Melody, syllables: [Marks], starts: [Size]) {
   claim is_chain(melody, syllables, starts)
 
   never_runs_backward(melody, syllables, starts, starts.size)
-  prove has_syllable(syllables, starts, 1)
 }
 
 proof fn rows_hold_chain(

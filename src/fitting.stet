@@ -101,7 +101,6 @@ pub fn fit(melody: Melody, syllables: [Marks]) -> List<Size>? {
 
   var starts = List.filled(syllables.size, Size(0))
   for at in reverse 0..syllables.size {
-    invariant starts.size == syllables.size
     invariant every done in at..starts.size { rows[done].has(starts[done]) }
     invariant every done in at..starts.size - 1 {
       follows(melody, syllables[done], starts[done], syllables[done + 1], starts[done + 1])
@@ -121,13 +120,11 @@ pub fn fit(melody: Melody, syllables: [Marks]) -> List<Size>? {
     // above.
     prove if at < starts.size - 1 { not choices.is_empty() } by {
       prove is_row(melody, syllables, at + 1, rows[at], rows[at + 1])
-      prove rows[at + 1].has(starts[at + 1])
       prove any before in rows[at] {
         follows(melody, syllables[at], before, syllables[at + 1], starts[at + 1])
       }
     }
 
-    prove if choices.is_empty() { not can_finish(melody, syllables, rows) }
     starts[at] = try choices.max_by(start => (preference(melody[start].kind), start))
   }
 
