@@ -1,0 +1,53 @@
+// The volunteer's list of words, with hyphens between their syllables, as in "shep-herd".
+import ./input { Line }
+import ./words
+
+// `breaks` has the position in the word of each syllable but the first.
+data Entry { breaks: List<Size>, line_number: Int }
+
+pub type SyllableList { entries: Map<List<Text>, Entry> }
+
+// Returns the position of each syllable but the first, or none if the word isn't listed.
+pub fn SyllableList.breaks_in(self, word: [Text]) -> List<Size>? {
+  @entries.get(words.key_of(word))?.breaks
+}
+
+fn is_syllable(glyphs: [Text]) -> Bool {
+  glyphs.any(glyph => words.is_letter(glyph))
+    and glyphs.all(glyph => words.is_letter(glyph) or words.is_apostrophe(glyph))
+}
+
+fn SyllableList.add(edit self, line: Line, typed: Str) {
+  var glyphs = List<Text>(), starts = List<Size>()
+  for piece in typed.split('-') {
+    syllable = words.glyphs_of(piece)
+    if not is_syllable(syllable) {
+      fail line.mistake("\"{typed}\" isn't a word: write it like shep-herd, with no other marks")
+    }
+
+    starts.push(glyphs.size)
+    glyphs.extend(syllable)
+  }
+
+  // This leaves out an apostrophe at either end, as a verse's words do.
+  [word] = words.find_words(glyphs) else panic("letters and apostrophes make one word")
+  entry = Entry {
+    breaks: starts[1..].map(start => Size(start - word.from)),
+    line_number: line.number,
+  }
+
+  listed = @entries.get_or_insert(words.key_of(glyphs[word.from..word.to]), entry)
+  if listed.breaks != entry.breaks {
+    fail line.mistake("\"{typed}\" is divided another way on line {listed.line_number}")
+  }
+}
+
+pub fn parse(lines: [Line]) -> SyllableList {
+  var list = SyllableList { entries: Map() }
+  for line in lines {
+    if line.is_comment() { continue }
+    for typed in line.text.words() { list.add(line, typed) }
+  }
+
+  list
+}
