@@ -1,0 +1,78 @@
+// Separates a half-line's marks from its text. Each mark belongs to the next letter:
+//
+//     ^       its syllable is stressed
+//     /       it begins a syllable, whatever the list says
+//     |       its syllable takes the first note of the ending
+//     <2>     its syllable takes that note, and <2-3> those notes
+import ./fitting { Marks, Placement }
+import ./problems { Problem }
+import ./words
+
+pub data GlyphMarks { syllable: Marks = Marks {}, is_break: Bool = false }
+
+// `marks` has an item for each glyph.
+pub data MarkedText { glyphs: List<Text>, marks: List<GlyphMarks> } where glyphs.size == marks.size
+
+fn parse_placement(text: Str) -> Placement? {
+  (from, to) = text.cut('-')
+  first = try Size.of(try from.parse_digits(10))
+  last = try Size.of(try (to else from).parse_digits(10))
+  if 1 <= first <= last { Placement { first, last } } else { none }
+}
+
+// Refuses a second placement, since keeping either one would overrule the other.
+pub fn place(edit marks: Marks, placement: Placement) {
+  if marks.placement is not none { fail Problem.two_placements }
+  marks.placement = placement
+}
+
+pub fn parse(half_line: Str) -> MarkedText {
+  typed = words.glyphs_of(half_line)
+  var glyphs = List<Text>(), marks = List<GlyphMarks>(), at = 0
+  var pending = GlyphMarks {}, has_placement = false
+
+  // Only a | may stand apart from its word. "Lord^ is" could well mean a stress on "Lord".
+  var is_awaiting_letter = false
+
+  while at < typed.size {
+    glyph = typed[at]
+    at += 1
+    match glyph {
+      "^" => {
+        pending.syllable.is_stressed = true
+        is_awaiting_letter = true
+      }
+      "/" => {
+        pending.is_break = true
+        is_awaiting_letter = true
+      }
+      "|" => {
+        if has_placement { fail Problem.late_bar }
+        place(edit pending.syllable, Placement { first: 1, last: 1 })
+        has_placement = true
+      }
+      "<" => {
+        size = typed[at..].find_where(inside => inside == ">") else fail Problem.bad_placement
+        placement = parse_placement(typed[at..at + size].join("")) else fail Problem.bad_placement
+        place(edit pending.syllable, placement)
+        at += size + 1
+        has_placement = true
+        is_awaiting_letter = true
+      }
+      " " if is_awaiting_letter => fail Problem.stray_mark
+      " " if glyphs.is_empty() or glyphs.last() == " " => {}
+      _ if words.is_letter(glyph) => {
+        glyphs.push(glyph)
+        marks.push(replace(edit pending, GlyphMarks {}))
+        is_awaiting_letter = false
+      }
+      else => {
+        glyphs.push(glyph)
+        marks.push(GlyphMarks {})
+      }
+    }
+  }
+
+  if pending != GlyphMarks {} { fail Problem.stray_mark }
+  MarkedText { glyphs, marks }
+}

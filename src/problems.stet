@@ -1,0 +1,11 @@
+// The reasons for flagging a line. None of them stops the other lines from being pointed.
+pub type Problem = stray_mark | bad_placement | late_bar | two_placements
+
+pub fn Problem.message(self) -> Text {
+  match self {
+    :stray_mark => "a mark has to come just before its syllable"
+    :bad_placement => "write a placement like <2> or <2-3>, counting the ending's notes from 1"
+    :late_bar => "a half-line can have one |, before any other placement"
+    :two_placements => "a syllable has two placements"
+  }
+}
