@@ -21,7 +21,7 @@ fn parse_placement(text: Str) -> Placement? {
 }
 
 // Refuses a second placement, since keeping either one would overrule the other.
-pub fn place(edit marks: Marks, placement: Placement) {
+fn place(edit marks: Marks, placement: Placement) {
   if marks.placement is not none { fail Problem.two_placements }
   marks.placement = placement
 }

@@ -1,5 +1,12 @@
 // The reasons for flagging a line. None of them stops the other lines from being pointed.
-pub type Problem = stray_mark | bad_placement | late_bar | two_placements
+pub type Problem =
+  | stray_mark
+  | bad_placement
+  | late_bar
+  | two_placements
+  | placement_inside(syllable: Text)
+  | no_words
+  | unlisted(words: List<Text>)
 
 pub fn Problem.message(self) -> Text {
   match self {
@@ -7,5 +14,8 @@ pub fn Problem.message(self) -> Text {
     :bad_placement => "write a placement like <2> or <2-3>, counting the ending's notes from 1"
     :late_bar => "a half-line can have one |, before any other placement"
     :two_placements => "a syllable has two placements"
+    :placement_inside(syllable) => "a placement is in the middle of the syllable \"{syllable}\""
+    :no_words => "there are no words to sing"
+    :unlisted(words) => "not in the syllable list: {words.join(" ")}"
   }
 }

@@ -1,0 +1,34 @@
+import ./input
+
+fn divided(half_line: Str) -> List<Syllable> {
+  list = syllable_list.parse(input.read_lines("he re-stor-eth my soul bless-ed lov-ing kind-ness"))
+  divide(marked_text.parse(half_line), list)
+}
+
+fn texts(half_line: Str) -> Text { divided(half_line).map(syllable => syllable.text).join("·") }
+
+test "words are divided as the list says, and keep their spelling and punctuation" {
+  expect texts("“He RESTORETH (my) soul !”") == "“He ·RE·STOR·ETH ·(my) ·soul !”"
+  expect texts("my loving-kindness—my soul") == "my ·lov·ing-·kind·ness—·my ·soul"
+  expect divided("he restoreth").map(syllable => syllable.ends_word) == [true, false, false, true]
+}
+
+test "a slash overrules the list, and needs no entry in it" {
+  expect texts("blessed /blessed ble/ssed Zi/on") == "bless·ed ·blessed ·ble·ssed ·Zi·on"
+}
+
+test "a stress mark may be anywhere in its syllable" {
+  expect divided(each("re^storeth", "rest^oreth")).map(syllable => syllable.marks.is_stressed)
+    == [false, true, false]
+}
+
+test "a placement has to be at the start of its syllable" {
+  expect divided("re|storeth (<4>my)").map(syllable => syllable.marks.placement?.first else 0)
+    == [0, 1, 0, 4]
+  expect divided("rest|oreth") fails :placement_inside("stor")
+}
+
+test "a word that isn't listed is never guessed at" {
+  expect divided("my God & my soul") fails Problem.unlisted(["God", "&"])
+  expect divided(each("", "—")) fails :no_words
+}
