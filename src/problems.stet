@@ -7,6 +7,11 @@ pub type Problem =
   | placement_inside(syllable: Text)
   | no_words
   | unlisted(words: List<Text>)
+  | not_two_halves
+  | no_such_note(note: Size, last: Size)
+  | too_few_syllables(found: Size, needed: Size)
+  | no_stress_for_accent
+  | placements_dont_fit
 
 pub fn Problem.message(self) -> Text {
   match self {
@@ -17,5 +22,12 @@ pub fn Problem.message(self) -> Text {
     :placement_inside(syllable) => "a placement is in the middle of the syllable \"{syllable}\""
     :no_words => "there are no words to sing"
     :unlisted(words) => "not in the syllable list: {words.join(" ")}"
+    :not_two_halves => "a verse needs exactly one * between its halves"
+    :no_such_note(note, last) =>
+      "a placement names note {note}, but the ending stops at note {last}"
+    :too_few_syllables(found, needed) =>
+      "the ending needs {needed} syllables, but this has only {found}"
+    :no_stress_for_accent => "no marked stress falls where an accented note needs one"
+    :placements_dont_fit => "the syllables don't fit the notes around the placements"
   }
 }
