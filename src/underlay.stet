@@ -1,0 +1,76 @@
+// Sets a pointed half-line's syllables under their notes.
+import unicode
+import ./pattern { Note }
+import ./pointing { Pointing }
+
+// A stretch of text, and the notes to print above it. Both are padded to the same width.
+pub data Block { notes: Text = "", text: Text = "" }
+
+pub fn Block.width(self) -> Int { unicode.display_width(@text) }
+
+// Adds a column, which is wide enough to leave a space after its notes.
+pub fn Block.add(edit self, notes: Str, text: Str) {
+  notes_width = if notes.is_empty() { 0 } else { unicode.display_width(notes) + 1 }
+  width = max(notes_width, unicode.display_width(text))
+  @notes.add(unicode.pad_end(notes, width))
+  @text.add(unicode.pad_end(text, width))
+}
+
+fn sign(note: Note) -> Text {
+  match note.kind {
+    :accented => "^{note.pitch}"
+    :spare => "({note.pitch})"
+    :reciting | :plain | :slurred => note.pitch
+  }
+}
+
+// Returns the notes of a syllable in the ending: its own, and any slurred ones that no other takes.
+// A placement's range leaves out the spare notes inside it, which are only for extra syllables.
+fn notes_for(half: Pointing, at: Size) -> Text {
+  start = half.starts[at]
+  last = half.syllables[at].marks.last_note(start)
+  next = half.starts.get(at + 1) else half.melody.size
+
+  var signs: List<Text> = [sign(half.melody[start])]
+  for number in start + 1..max(last + 1, next) {
+    note = half.melody[number]
+    if number == last or note.kind != :spare { signs.push(sign(note)) }
+  }
+
+  signs.join("~")
+}
+
+// Returns a block for each recited word, and then one for the whole ending. A word in which the
+// ending begins belongs to the ending.
+pub fn blocks(half: Pointing) -> List<Block> {
+  recited = half.starts.count(start => start == 0)
+  var done = List<Block>(), word = ""
+  for syllable in half.syllables[..recited] {
+    word.add(syllable.text)
+    if syllable.ends_word {
+      done.push(recited_block(half, done.is_empty(), replace(edit word, "")))
+    }
+  }
+
+  var ending = if word.is_empty() {
+    Block {}
+  } else {
+    recited_block(half, done.is_empty(), "{word}- ")
+  }
+
+  ending.add("|", "|")
+  for at in recited..half.syllables.size {
+    syllable = half.syllables[at]
+    hyphen = if syllable.ends_word { "" } else { "-" }
+    ending.add(notes_for(half, at), syllable.text + hyphen)
+  }
+
+  done.push(ending)
+  done
+}
+
+fn recited_block(half: Pointing, is_first: Bool, text: Str) -> Block {
+  var block = Block {}
+  block.add(if is_first { half.melody[0].pitch } else { "" }, text)
+  block
+}
