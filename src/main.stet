@@ -11,11 +11,14 @@ import ./psalm { Entry }
 import ./sheet
 import ./syllable_list
 
+type Width = Size where it >= 1
+
 // Fits marked psalm verses to a chant, and prints the choir's copy.
 data Options {
   verses: cli.File,     // a verse on each line, with * between its halves and ^ before each stress
   syllables: cli.File,  // the words, divided like shep-herd
   pattern: cli.File,    // the melody for each half of a verse
+  width: Width = 80,    // wrap the verses at N columns
 }
 
 Options is cli.Cli {
@@ -82,7 +85,7 @@ fn run(options: Options) -> u8 {
     psalm.point(lines, chant, list)
   })
 
-  print(sheet.render(entries))
+  print(sheet.render(entries, options.width))
   if report_flags(options.verses, entries) { 1 } else { 0 }
 }
 

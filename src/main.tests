@@ -57,6 +57,25 @@ test "a flagged line is printed as it was typed, and the rest is still pointed" 
   })
 }
 
+test "a long line wraps between words, and keeps its ending whole" with scenarios {
+  expected = """
+       c
+    A  The Lord is my shepherd,
+       I shall not want, he
+           | ^d   c
+       re- | stor-eth *
+         !! not in the syllable list: God
+         the Lord is my
+         shepherd, my ^God.
+    """
+  verse =
+    "The Lord is my shepherd, I shall not want, he re^storeth * the Lord is my shepherd, my ^God."
+  with_verses(verse, () => {
+    expect run_command("{arguments} --width 27").stdout == expected + key
+    expect run_command("{arguments} --width 0").exit_code == 2
+  })
+}
+
 fn refused(message: Str) -> CommandResult {
   CommandResult { exit_code: 2, stderr: "point: {message}\n" }
 }

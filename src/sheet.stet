@@ -2,7 +2,7 @@
 import unicode
 import ./pointing { Part }
 import ./psalm { Entry, Group, Verse }
-import ./underlay
+import ./underlay { Block }
 
 const key = "Key: | leave the reciting note, ^ accent, ( ) extra note, ~ same syllable"
 
@@ -13,36 +13,61 @@ fn name_of(group: Group) -> Text { unicode.upper(group.name) }
 
 fn label(verse: Verse) -> Text { "{name_of(verse.group)} {verse.number}".trim_end() }
 
-// Returns two rows: the notes or the flag, and then the words.
-fn rows(part: Part, margin: Str, suffix: Str) -> List<Text> {
-  (above, words) = match part {
-    :flagged(typed, problem) => ("!! {problem.message()}", typed)
-    :pointed(half) => {
-      blocks = underlay.blocks(half)
-      (blocks.map(block => block.notes).join(""), blocks.map(block => block.text).join(""))
+// Joins blocks into rows. A block that's too wide for any row gets one to itself.
+fn wrap(blocks: [Block], width: Int) -> List<Block> {
+  var rows = List<Block>(), used = 0
+  for block in blocks {
+    if edit rows.last() is some(row) and used + block.printed_width() <= width {
+      row.notes.add(block.notes)
+      row.text.add(block.text)
+    } else {
+      rows.push(block)
+      used = 0
     }
+
+    used += unicode.display_width(block.text)
   }
 
-  blank = " ".repeat(unicode.display_width(margin))
-  [blank + above.trim_end(), "{margin}{words.trim_end()}{suffix}".trim_end()]
+  rows
 }
 
-fn verse_text(verse: Verse, margin_width: Int) -> Text {
+// `suffix` is the half-line mark, if one follows this part.
+fn blocks_of(part: Part, suffix: Str) -> List<Block> {
+  var blocks = match part {
+    :pointed(half) => underlay.blocks(half)
+    :flagged(typed, _) => typed.split(' ').map(word => Block { text: "{word} " })
+  }
+
+  edit last = blocks.last() else panic("even an empty part has a block")
+  last.text = "{last.text.trim_end()}{suffix}".trim_start()
+  blocks
+}
+
+fn verse_text(verse: Verse, margin_width: Int, width: Int) -> Text {
   var lines = List<Text>()
   for at, part in verse.parts {
-    margin = if at == 0 {
-      unicode.pad_end(label(verse), margin_width)
-    } else {
-      " ".repeat(margin_width) + indent
-    }
+    margin = " ".repeat(margin_width) + if at == 0 { "" } else { indent }
+    if part is :flagged(_, problem) { lines.push("{margin}!! {problem.message()}") }
 
-    lines.append(rows(part, margin, suffix: if at + 1 < verse.parts.size { " *" } else { "" }))
+    blocks = blocks_of(part, suffix: if at + 1 < verse.parts.size { " *" } else { "" })
+    for index, row in wrap(blocks, width - margin.size) {
+      if not row.notes.is_blank() { lines.push(margin + row.notes) }
+      start = if at == 0 and index == 0 {
+        unicode.pad_end(label(verse), margin_width)
+      } else {
+        margin
+      }
+
+      lines.push(start + row.text)
+    }
   }
 
-  lines.join("\n")
+  lines.map(line => line.trim_end()).join("\n")
 }
 
-pub fn render(entries: [Entry]) -> Text {
+// Wraps a line that's wider than `width` columns, since a terminal or a printer that did so would
+// part the words from their notes.
+pub fn render(entries: [Entry], width: Int) -> Text {
   var margin_width = 0
   for entry in entries {
     if entry is :verse(verse) {
@@ -52,7 +77,7 @@ pub fn render(entries: [Entry]) -> Text {
 
   paragraphs = entries.map(entry => match entry {
     :heading(text) => text
-    :verse(verse) => verse_text(verse, margin_width)
+    :verse(verse) => verse_text(verse, margin_width, width)
   })
 
   "{paragraphs.join("\n\n")}\n\n{key}\n"

@@ -3,13 +3,17 @@ import unicode
 import ./pattern { Note }
 import ./pointing { Pointing }
 
-// A stretch of text, and the notes to print above it. Both are padded to the same width.
+// A stretch of text, and the notes to print above it. If there are notes, both are padded to the
+// same width.
 pub data Block { notes: Text = "", text: Text = "" }
 
-pub fn Block.width(self) -> Int { unicode.display_width(@text) }
+// The columns that it needs at the end of a row, where its padding is left out.
+pub fn Block.printed_width(self) -> Int {
+  max(unicode.display_width(@notes.trim_end()), unicode.display_width(@text.trim_end()))
+}
 
 // Adds a column, which is wide enough to leave a space after its notes.
-pub fn Block.add(edit self, notes: Str, text: Str) {
+fn Block.add(edit self, notes: Str, text: Str) {
   notes_width = if notes.is_empty() { 0 } else { unicode.display_width(notes) + 1 }
   width = max(notes_width, unicode.display_width(text))
   @notes.add(unicode.pad_end(notes, width))
