@@ -19,6 +19,7 @@ data Options {
   syllables: cli.File,  // the words, divided like shep-herd
   pattern: cli.File,    // the melody for each half of a verse
   width: Width = 80,    // wrap the verses at N columns
+  unlisted: Bool,       // print only the words that the syllable list lacks
 }
 
 Options is cli.Cli {
@@ -84,6 +85,11 @@ fn run(options: Options) -> u8 {
 
     psalm.point(lines, chant, list)
   })
+
+  if options.unlisted {
+    print(psalm.unlisted_words(entries).map(word => "{word}\n").join(""))
+    return 0
+  }
 
   print(sheet.render(entries, options.width))
   if report_flags(options.verses, entries) { 1 } else { 0 }

@@ -76,6 +76,16 @@ test "a long line wraps between words, and keeps its ending whole" with scenario
   })
 }
 
+test "--unlisted prints each missing word once, in a form that the list accepts" with scenarios {
+  with_verses("1 'Tis my God, * my GOD’s Zi/on\n2 My god * is my ^King.", () => {
+    missing = run_command("{arguments} --unlisted")
+    expect missing == CommandResult { stdout: "Tis\nGod\nGOD’s\nKing\n" }
+
+    write_file("list", list + missing.stdout)
+    expect run_command("{arguments} --unlisted") == CommandResult {}
+  })
+}
+
 fn refused(message: Str) -> CommandResult {
   CommandResult { exit_code: 2, stderr: "point: {message}\n" }
 }

@@ -4,6 +4,7 @@ import ./input { Line }
 import ./pattern { Pattern }
 import ./pointing { Part }
 import ./syllable_list { SyllableList }
+import ./words
 
 pub type Group = a | b
 
@@ -75,4 +76,21 @@ pub fn point(lines: [Line], chant: Pattern, list: SyllableList) -> List<Entry> {
   }
 
   entries
+}
+
+// Returns each word that flagged a line by being missing from the syllable list, as it was first
+// spelled.
+pub fn unlisted_words(entries: [Entry]) -> List<Text> {
+  var seen = Set<List<Text>>(), unlisted = List<Text>()
+  for entry in entries {
+    :verse(verse) = entry else continue
+    for part in verse.parts {
+      :flagged(_, :unlisted(missing)) = part else continue
+      for word in missing {
+        if seen.add(words.key_of(words.glyphs_of(word))) { unlisted.push(word) }
+      }
+    }
+  }
+
+  unlisted
 }
