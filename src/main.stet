@@ -11,7 +11,7 @@ import ./psalm { Entry }
 import ./sheet
 import ./syllable_list
 
-type Width = Size where it >= 1
+type Width = Int where it >= 1
 
 // Fits marked psalm verses to a chant, and prints the choir's copy.
 data Options {
