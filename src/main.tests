@@ -109,3 +109,17 @@ test "a reader that goes away ends the tool with 141" with scenarios {
     expect process.wait_for_exit(1m) == 141
   })
 }
+
+const example_verses: [u8] = embed "../examples/psalm-23.txt"
+const example_list: [u8] = embed "../examples/syllables.txt"
+const example_tone: [u8] = embed "../examples/tone-8.txt"
+const example_copy: Str = embed "../examples/psalm-23-pointed.txt"
+
+test "the example psalm gives the example copy" with scenarios {
+  with_verses("", () => {
+    write_file("verses", example_verses)
+    write_file("list", example_list)
+    write_file("tone", example_tone)
+    expect run_command(arguments) == CommandResult { stdout: example_copy }
+  })
+}

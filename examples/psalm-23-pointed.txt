@@ -1,0 +1,37 @@
+Psalm 23
+
+     c              | ^d   c
+A 1  The Lord is my | shep-herd; *
+       c             | b c    ^a   g
+       therefore can | I lack noth-ing.
+
+     c                           | ^d  c
+B 2  He shall feed me in a green | pas-ture, *
+       c                                | b    c  ^a  g
+       and lead me forth beside the wa- | ters of com-fort.
+
+     c                   | ^d~c
+A 3  He shall convert my | soul, *
+       c                                                 | b   c   ^a     g
+       and bring me forth in the paths of righteousness, | for his Name's sake.
+
+     c
+B 4  Yea, though I walk through the valley of the shadow of death, I will fear
+        | ^d c
+     no | e- vil; *
+       c                                 | b   c     ^a  (g)  g
+       for thou art with me; thy rod and | thy staff com-fort me.
+
+     c                                                      | ^d   (c) c
+A 5  Thou shalt prepare a table before me against them that | trou-ble me; *
+       c                                               | b     c  ^a~g
+       thou hast anointed my head with oil, and my cup | shall be full.
+
+     c
+B 6  But thy loving-kindness and mercy shall follow me all the days of my
+     | ^d~c
+     | life; *
+       c                                    | b    c   ^a g
+       and I will dwell in the house of the | Lord for ev-er.
+
+Key: | leave the reciting note, ^ accent, ( ) extra note, ~ same syllable

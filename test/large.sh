@@ -1,0 +1,19 @@
+#!/bin/sh
+# Points ten times as many verses as the Psalter has, and then one very long verse.
+set -eu
+
+printf 'first: c | ^d (c) ~c\nsecond: c | b c ^a (g) ~g\n' > tone
+printf 'the Lord is my shep-herd I shall not want\n' > list
+
+seq 25000 | sed 's/$/ The ^Lord is my ^shepherd; * I ^shall not ^want./' > verses
+"$PROGRAM" verses -s list -p tone > out
+[ "$(grep -c '^A [0-9]*[13579]  *The Lord is my | shep-herd; \*$' out)" = 12500 ]
+[ "$(grep -c '^B [0-9]*[02468]  *The Lord is my | shep-herd; \*$' out)" = 12500 ]
+
+{
+  seq 50000 | sed 's/.*/the ^Lord is my ^shepherd,/' | tr '\n' ' '
+  echo '* I ^shall not ^want.'
+} > verses
+"$PROGRAM" verses -s list -p tone > out
+[ "$(grep -o Lord out | wc -l)" -eq 50000 ]
+grep -qF '| shep-herd, *' out
