@@ -12,3 +12,17 @@
 4. A half-line that can't fit is flagged, and one that can fit isn't.
 5. The copy has all my words, in order, and no others, even where a line is flagged.
 6. The two groups take turns, verse by verse.
+
+## Other rules
+- A pattern's ending has to begin with a plain or accented note.
+- A short half-line may have no syllable on the reciting note.
+- A stress may fall on a plain or spare note. So if the last note can't be slurred, a line that ends on a stress uses the stress before it.
+- A verse without exactly one `*` is flagged whole. A flagged verse still takes its group's turn, and neither a heading nor a verse's number changes the turn.
+- A verse's first word is its number, and isn't sung, if it looks like 4, 4., 4b or 23:4. Other digits, and `&`, are words that the list must have.
+- A half-line is flagged if a mark has no syllable after it, if `^`, `/` or `<2>` is followed by a space, if a syllable has two placements or one in its middle, or if a `|` comes after another placement.
+- A `^` may stand anywhere in its syllable, before a letter.
+- In the list, accents count, but not the kind of apostrophe, or one at a word's edge. A word that's divided two ways makes the list unusable.
+- `--unlisted` exits with 0, and passes over a line whose marks can't be read.
+- Each flag is repeated on standard error, with its line number.
+- A file of no verses is refused, and so is any file with a control character or a text direction mark. Runs of spaces and tabs become one space.
+- Headings, flags and the key aren't wrapped. A word or an ending is never split across rows, even if it's wider than `--width`.
