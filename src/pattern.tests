@@ -1,3 +1,6 @@
+import random
+import ./drawn
+
 fn parse_text(text: Str) -> Pattern { parse(input.read_lines(text)) }
 
 fn refusal(text: Str) -> Text {
@@ -35,4 +38,11 @@ test "a note has a pitch and at most one sign" {
   word = each("^", "()", "(d", "d)", "^~d", "d^", "|")
   expect refusal("first: c | d {word}")
     == "1: \"{word}\" isn't a note: write it like g, ^g, (g) or ~g"
+}
+
+test "a drawn pattern is read back note for note" (seed: u64) {
+  var rng = random.new(seed)
+  psalm = drawn.psalm_from(edit rng)
+  expect parse_text(psalm.pattern_file())
+    == Pattern { first: psalm.melodies[0], second: psalm.melodies[1] }
 }

@@ -1,3 +1,5 @@
+import random
+import ./drawn
 import ./input
 
 fn divided(half_line: Str) -> List<Syllable> {
@@ -31,4 +33,16 @@ test "a placement has to be at the start of its syllable" {
 test "a word that isn't listed is never guessed at" {
   expect divided("my God & my soul") fails Problem.unlisted(["God", "&"])
   expect divided(each("", "—")) fails :no_words
+}
+
+test "a drawn half-line is divided into the syllables that it was made from" (seed: u64) {
+  var rng = random.new(seed)
+  list = syllable_list.parse(input.read_lines(drawn.list))
+  for entry in drawn.psalm_from(edit rng).entries {
+    :verse(verse) = entry else continue
+    for half in verse.halves {
+      found = (some(divide(marked_text.parse(half.typed), list))) catch _ { none }
+      expect found == half.syllables
+    }
+  }
 }

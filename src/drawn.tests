@@ -1,0 +1,174 @@
+// Draws psalms for tests. A psalm is built up from its syllables, so a test knows what it should
+// come to without using any of the code that reads it.
+import random { Rng }
+import ./fitting { Marks, Placement }
+import ./pattern { Melody, Note, NoteKind }
+import ./syllables { Syllable }
+
+// `syllables` is none if the text has a mistake, and so can't be divided.
+pub data Half { typed: Text, syllables: List<Syllable>? }
+
+// A verse may have one half or three, by mistake.
+pub data Verse { number: Text, halves: List<Half> }
+
+pub type Entry = heading(Text) | verse(Verse)
+pub data Psalm { melodies: List<Melody>, entries: List<Entry> }
+
+pub const list = "O Lord shep-herd mer-ci-ful o'er-flow Dó-mi-ne 主-よ 4-0 7 & bless-ed"
+
+// A · divides a word as the list does. A word that begins with / is divided by its marks.
+const vocabulary: List<Text> = [
+  "O",
+  "Lord",
+  "shep·herd",
+  "Mer·ci·ful",
+  "o’er·flow",
+  "DO\u{301}·mi·ne",
+  "主·よ",
+  "4·0",
+  "7",
+  "&",
+  "/Zi·/on",
+  "/blessed",
+  "/1·/23",
+]
+
+const openings: List<Text> = ["", "", "", "", "“", "(", "'"]
+const closings: List<Text> = ["", "", "", "", ",", ";", "!”", " !", " -"]
+const gaps: List<Text> = [" ", " ", " ", " ", " ", "-", "—", " — "]
+const mistakes: List<Text> = ["unlisted", "^", "<0>O", "<1><2>O", "L<2>ord", "O-/"]
+const numbers: List<Text> = ["", "", "4", "12.", "4b", "119:105"]
+const headings: List<Text> = ["Psalm 23", "119:1-8", "A 1 * ^B | <2>", "#2"]
+
+fn one_of(edit rng: Rng, choices: [Text]) -> Text { choices[rng.below(choices.size)] }
+
+// Each note has its own Greek letter, so that it can be told from the others and from the words.
+fn melody(edit rng: Rng, letters: Str) -> Melody {
+  var kinds: List<NoteKind> = [:reciting]
+  kinds.push(if rng.below(2) == 0 { :plain } else { :accented })
+  for _ in 0..rng.below(6) { kinds.push(NoteKind.all[1 + rng.below(4)]) }
+
+  var notes = List<Note>()
+  for at, kind in kinds {
+    suffix = one_of(edit rng, ["", "", "", "#", "-flat", "音"])
+    notes.push(Note { pitch: "{letters.char_list()[at]}{suffix}", kind })
+  }
+
+  Melody(notes)
+}
+
+// Returns the marks of a syllable that has `left` more after it. A placement is drawn near the note
+// that it would take anyway, so that many can be kept.
+fn marks(edit rng: Rng, left: Int, last_note: Int, can_place: Bool) -> Marks {
+  is_stressed = rng.below(3) > 0
+  if not can_place or left > last_note or rng.below(3) > 0 { return Marks { is_stressed } }
+
+  first = max(1, last_note - left - rng.below(3))
+  Marks { is_stressed, placement: Placement { first, last: first + max(0, rng.below(6) - 2) } }
+}
+
+fn typed_syllable(edit rng: Rng, spelled: Str, given: Marks, can_use_bar: Bool) -> Text {
+  placement = match given.placement {
+    none => Text("")
+    some(placed) if placed.last == 1 and can_use_bar => Text("|")
+    some(placed) if placed.first == placed.last => "<{placed.first}>"
+    some(placed) => "<{placed.first}-{placed.last}>"
+  }
+
+  if not given.is_stressed { return placement + spelled }
+  match rng.below(3) {
+    0 => "^{placement}{spelled}"
+    1 => "{placement}^{spelled}"
+    else => placement + if spelled.has('r') { spelled.replace("r", "^r") } else { "^{spelled}" }
+  }
+}
+
+fn half(edit rng: Rng, last_note: Int) -> Half {
+  words = List.filled_by(rng.below(12), _ => one_of(edit rng, vocabulary))
+  can_place = rng.below(2) == 0
+  var typed = "", divided = List<Syllable>(), left = words.sum(word => word.count("·") + 1)
+  for at, word in words {
+    // A verse that began with a bare 7 would have that for its number.
+    opening = if at == 0 and word.bytes[0].is_digit() { "(" } else { one_of(edit rng, openings) }
+    gap = if at + 1 < words.size { one_of(edit rng, gaps) } else { "" }
+    closing = one_of(edit rng, closings)
+    pieces = word.split_text("·").list()
+    for index, spelled in pieces {
+      left -= 1
+      given = marks(edit rng, left, last_note, can_place)
+      can_use_bar = divided.all(syllable => syllable.marks.placement is none) and rng.below(3) > 0
+      ends_word = index + 1 == pieces.size
+      before = if index == 0 { opening } else { "" }
+      after = if not ends_word {
+        ""
+      } else if gap.ends_with(" ") or gap.is_empty() {
+        closing + gap
+      } else {
+        gap
+      }
+
+      // Punctuation that has no space before it closes the word before.
+      is_joined = divided.last() is some(previous) and not previous.text.ends_with(" ")
+      own = if is_joined { "" } else { before }
+      typed.add(own + typed_syllable(edit rng, spelled, given, can_use_bar) + after)
+      divided.push(Syllable {
+        text: own + spelled.trim_prefix("/") + after,
+        marks: given,
+        ends_word,
+      })
+    }
+  }
+
+  if rng.below(12) == 0 {
+    return Half { typed: "{typed} {one_of(edit rng, mistakes)}".trim(), syllables: none }
+  }
+
+  Half { typed, syllables: if divided.is_empty() { none } else { divided } }
+}
+
+fn verse(edit rng: Rng, melodies: [Melody]) -> Verse {
+  size = if rng.below(10) > 0 { 2 } else { 1 + 2 * rng.below(2) }
+  var halves = List.filled_by(size, at => half(edit rng, melodies[at % 2].size - 1))
+
+  // With no * and no words, it wouldn't be a verse at all.
+  if halves is [only] and only.typed.is_empty() { halves[0].typed = "—" }
+  Verse { number: one_of(edit rng, numbers), halves }
+}
+
+pub fn psalm_from(edit rng: Rng) -> Psalm {
+  melodies: List<Melody> = [melody(edit rng, "αβγδεζη"), melody(edit rng, "θικλμνξ")]
+  var entries = List<Entry>()
+  for _ in 0..=rng.below(5) {
+    if rng.below(4) == 0 { entries.push(:heading(one_of(edit rng, headings))) }
+    entries.push(:verse(verse(edit rng, melodies)))
+  }
+
+  Psalm { melodies, entries }
+}
+
+pub fn Verse.typed(self) -> Text { @halves.map(each_half => each_half.typed).join(" * ") }
+
+pub fn Psalm.verses_file(self) -> Text {
+  lines = @entries.map(entry => match entry {
+    :heading(text) => "# {text}"
+    :verse(drawn) => "{drawn.number} {drawn.typed()}"
+  })
+
+  lines.join("\n")
+}
+
+fn typed_melody(notes: [Note]) -> Text {
+  typed = notes.map(note => match note.kind {
+    :reciting => "{note.pitch} |"
+    :plain => note.pitch
+    :accented => "^{note.pitch}"
+    :spare => "({note.pitch})"
+    :slurred => "~{note.pitch}"
+  })
+
+  typed.join(" ")
+}
+
+pub fn Psalm.pattern_file(self) -> Text {
+  "first: {typed_melody(@melodies[0])}\nsecond: {typed_melody(@melodies[1])}\n"
+}
