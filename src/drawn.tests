@@ -57,13 +57,18 @@ fn melody(edit rng: Rng, letters: Str) -> Melody {
   Melody(notes)
 }
 
-// Returns the marks of a syllable that has `left` more after it. A placement is drawn near the note
-// that it would take anyway, so that many can be kept.
-fn marks(edit rng: Rng, left: Int, last_note: Int, can_place: Bool) -> Marks {
+// Returns marks for the syllable after `earlier`. A placement is drawn near the note that the
+// syllable would take anyway, or on the one before's last, so that many can be kept.
+fn marks(edit rng: Rng, earlier: [Syllable], likely_note: Int, can_place: Bool) -> Marks {
   is_stressed = rng.below(3) > 0
-  if not can_place or left > last_note or rng.below(3) > 0 { return Marks { is_stressed } }
+  first: Int = if earlier.last()?.marks.placement is some(placed) and rng.below(3) == 0 {
+    placed.last
+  } else if can_place and likely_note > 0 and rng.below(3) == 0 {
+    max(1, likely_note - rng.below(3))
+  } else {
+    return Marks { is_stressed }
+  }
 
-  first = max(1, last_note - left - rng.below(3))
   Marks { is_stressed, placement: Placement { first, last: first + max(0, rng.below(6) - 2) } }
 }
 
@@ -95,7 +100,7 @@ fn half(edit rng: Rng, last_note: Int) -> Half {
     pieces = word.split_text("·").list()
     for index, spelled in pieces {
       left -= 1
-      given = marks(edit rng, left, last_note, can_place)
+      given = marks(edit rng, divided, last_note - left, can_place)
       can_use_bar = divided.all(syllable => syllable.marks.placement is none) and rng.below(3) > 0
       ends_word = index + 1 == pieces.size
       before = if index == 0 { opening } else { "" }

@@ -1,5 +1,8 @@
 // These tests run the real main on a simulated machine.
+import random
 import server/scenarios { CommandResult, run_command, start_command, write_file }
+import ./drawn
+import ./proofreader
 
 const tone = "first: c | ^d (c) ~c\nsecond: c | b c ^a (g) ~g\n"
 const list = "the Lord is my shep-herd I shall not want he re-stor-eth soul\n"
@@ -73,6 +76,21 @@ test "a long line wraps between words, and keeps its ending whole" with scenario
   with_verses(verse, () => {
     expect run_command("{arguments} --width 27").stdout == expected + key
     expect run_command("{arguments} --width 0").exit_code == 2
+  })
+}
+
+test "a drawn psalm gets a true copy, and each of its flags is reported" (seed: u64)
+    with scenarios {
+  var rng = random.new(seed)
+  given = drawn.psalm_from(edit rng)
+  width = 1 + rng.below(100)
+  with_verses(given.verses_file(), () => {
+    write_file("list", drawn.list)
+    write_file("tone", given.pattern_file())
+    outcome = run_command("{arguments} --width {width}")
+    flags = proofreader.proofread(outcome.stdout, given, width)
+    expect outcome.stderr.lines().size == flags
+    expect outcome.exit_code == if flags > 0 { 1 } else { 0 }
   })
 }
 

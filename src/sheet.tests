@@ -1,8 +1,23 @@
 // Checks the finished copy against what was typed, with none of the program's own word finding.
 import random
+import ./drawn
 import ./input
 import ./pattern
+import ./proofreader
 import ./syllable_list
+
+test "a drawn psalm's copy has just its words, each under its own notes, at any width" (seed: u64) {
+  var rng = random.new(seed)
+  list = syllable_list.parse(input.read_lines(drawn.list))
+  for _ in 0..5 {
+    given = drawn.psalm_from(edit rng)
+    chant = pattern.parse(input.read_lines(given.pattern_file()))
+    entries = psalm.point(input.read_lines(given.verses_file()), chant, list)
+    for width in [1, 2 + rng.below(40), 40 + rng.below(60), Int.max_value()] {
+      _ = proofreader.proofread(render(entries, width), given, width)
+    }
+  }
+}
 
 fn copy_of(verses: Str, width: Int) -> Text {
   // The pitches are symbols, so that rows of notes can be told from rows of words.
