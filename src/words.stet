@@ -5,7 +5,21 @@ import unicode
 // The glyphs in `from..to`.
 pub data Word { from: Size, to: Size }
 
-pub fn glyphs_of(text: Str) -> List<Text> { unicode.graphemes(text).map(glyph => Text(glyph)) }
+// The text that some glyphs add up to.
+pub spec fn spelling(glyphs: [Text]) -> [u8] { glyphs.flat_map(glyph => glyph.bytes) }
+
+pub fn glyphs_of(text: Str) -> List<Text> {
+  claim spelling(result) == text.bytes
+
+  var glyphs = List<Text>(), reader = unicode.graphemes(text)
+  while not reader.rest.is_empty() {
+    invariant spelling(glyphs) + reader.rest.bytes == text.bytes
+
+    glyphs.push(reader.next() else panic("any text begins with a glyph"))
+  }
+
+  glyphs
+}
 
 // Digits and & count as letters, because they're sung too.
 pub fn is_letter(glyph: Str) -> Bool {
@@ -15,9 +29,35 @@ pub fn is_letter(glyph: Str) -> Bool {
 pub fn is_apostrophe(glyph: Str) -> Bool { glyph == "'" or glyph == "’" }
 
 // A word is a run of letters, which may have apostrophes between them. So "loving-kindness" is two.
+spec fn is_word(glyphs: [Text], word: Word) -> Bool {
+  word.from < word.to <= glyphs.size
+    and is_letter(glyphs[word.from])
+    and is_letter(glyphs[word.to - 1])
+    and every at in word.from..word.to { is_letter(glyphs[at]) or is_apostrophe(glyphs[at]) }
+}
+
+pub spec fn has_no_letter(glyphs: [Text], from: Int, to: Int) -> Bool {
+  every at in from..to { 0 <= at < glyphs.size and not is_letter(glyphs[at]) }
+}
+
+// Says that `words` has every word before `end`, whole and in order.
+pub spec fn are_words(glyphs: [Text], words: [Word], end: Int) -> Bool {
+  (every word in words { is_word(glyphs, word) and word.to <= end })
+    and has_no_letter(glyphs, 0, words.first()?.from else end)
+    and has_no_letter(glyphs, words.last()?.to else 0, end)
+    and every next in 1..words.size {
+      has_no_letter(glyphs, words[next - 1].to, words[next].from)
+        and any at in words[next - 1].to..words[next].from { not is_apostrophe(glyphs[at]) }
+    }
+}
+
 pub fn find_words(glyphs: [Text]) -> List<Word> {
+  claim are_words(glyphs, result, glyphs.size)
+
   var words = List<Word>()
   for at, glyph in glyphs {
+    invariant are_words(glyphs, words, at)
+
     if not is_letter(glyph) { continue }
 
     if edit words.last() is some(word) and glyphs[word.to..at].all(gap => is_apostrophe(gap)) {
