@@ -4,6 +4,8 @@
 //     /       it begins a syllable, whatever the list says
 //     |       its syllable takes the first note of the ending
 //     <2>     its syllable takes that note, and <2-3> those notes
+part mark_rules, mark_proofs
+
 import ./fitting { Marks, Placement }
 import ./problems { Problem }
 import ./words
@@ -14,6 +16,8 @@ pub data GlyphMarks { syllable: Marks = Marks {}, is_break: Bool = false }
 pub data MarkedText { glyphs: List<Text>, marks: List<GlyphMarks> } where glyphs.size == marks.size
 
 fn parse_placement(text: Str) -> Placement? {
+  claim result == placement_named(text.bytes)
+
   (from, to) = text.cut('-')
   first = try Size.of(try from.parse_digits(10))
   last = try Size.of(try (to else from).parse_digits(10))
@@ -27,6 +31,10 @@ fn place(edit marks: Marks, placement: Placement) {
 }
 
 pub fn parse(half_line: Str) -> MarkedText {
+  spec given = words.glyphs_of(half_line)
+  claim succeeds == is_well_marked(given)
+  claim if succeeds { is_reading(given, given.size, result.glyphs, result.marks) }
+
   typed = words.glyphs_of(half_line)
   var glyphs = List<Text>(), marks = List<GlyphMarks>(), at = 0
   var pending = GlyphMarks {}, has_placement = false
@@ -35,6 +43,13 @@ pub fn parse(half_line: Str) -> MarkedText {
   var is_awaiting_letter = false
 
   while at < typed.size {
+    invariant 0 <= at <= typed.size and not is_bracketed(typed, at)
+    invariant is_reading(typed, at, glyphs, marks)
+    invariant are_marks_before(typed, at, pending)
+    invariant is_awaiting_letter == needs_letter(typed, at)
+    invariant has_placement == any earlier in 0..at { is_placement(typed, earlier) }
+    invariant every earlier in 0..at { not is_mistake(typed, earlier) }
+
     glyph = typed[at]
     at += 1
     match glyph {
@@ -55,6 +70,7 @@ pub fn parse(half_line: Str) -> MarkedText {
         size = typed[at..].find_where(inside => inside == ">") else fail Problem.bad_placement
         placement = parse_placement(typed[at..at + size].join("")) else fail Problem.bad_placement
         place(edit pending.syllable, placement)
+        proof brackets_are_silent(typed, at - 1, at + size + 1)
         at += size + 1
         has_placement = true
         is_awaiting_letter = true

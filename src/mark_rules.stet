@@ -1,0 +1,119 @@
+// What a half-line's marks mean, and when they can't be read. `typed` has the half-line's glyphs,
+// and the numbers are positions in it.
+part of marked_text
+
+// A `placement` is its opening <, and the rest of it is `bracketed`.
+spec type Role = letter | space | punctuation | stress | slash | bar | placement | bracketed
+
+// Says that `at` comes after a <, and no later than the > that closes it.
+spec fn is_bracketed(typed: [Text], at: Int) -> Bool {
+  0 < at <= typed.size
+    and typed[at - 1] != ">"
+    and (typed[at - 1] == "<" or is_bracketed(typed, at - 1))
+}
+
+spec fn role_at(typed: [Text], at: Int) -> Role {
+  if not 0 <= at < typed.size or is_bracketed(typed, at) { return :bracketed }
+  match typed[at] {
+    "^" => :stress
+    "/" => :slash
+    "|" => :bar
+    "<" => :placement
+    " " => :space
+    else => if words.is_letter(typed[at]) { :letter } else { :punctuation }
+  }
+}
+
+// The positions before `end` that are sung: all but the marks, and any space that's left at the
+// start or after another once they're gone.
+pub spec fn sung(typed: [Text], end: Int) -> [Int] {
+  claim every at in result { 0 <= at < end and at < typed.size }
+
+  if end <= 0 { return [] }
+  before = sung(typed, end - 1)
+  match role_at(typed, end - 1) {
+    :letter | :punctuation => before + [end - 1]
+    :space if before.last() is some(last) and typed[last] != " " => before + [end - 1]
+    else => before
+  }
+}
+
+// Reads "2" or "2-3".
+spec fn placement_named(text: [u8]) -> Placement? {
+  (from, to) = text.cut('-')
+  first = try from.parse_digits(10)
+  last = try (to else from).parse_digits(10)
+  if 1 <= first <= last <= Size.largest() { Placement { first, last } } else { none }
+}
+
+// The notes that the | or the < at `at` gives.
+spec fn placement_at(typed: [Text], at: Int) -> Placement? {
+  if role_at(typed, at) == :bar { return Placement { first: 1, last: 1 } }
+  if role_at(typed, at) != :placement { return none }
+  size = try typed[at + 1..].find_where(inside => inside == ">")
+  placement_named(typed[at + 1..at + 1 + size].join(""))
+}
+
+spec fn is_placement(typed: [Text], at: Int) -> Bool { role_at(typed, at) is :bar | :placement }
+
+// Says that there's no letter between `mark` and `at`, so that a letter at `at` gets that mark.
+spec fn reaches(typed: [Text], mark: Int, at: Int) -> Bool {
+  every between in mark..at { role_at(typed, between) != :letter }
+}
+
+spec fn is_after(typed: [Text], role: Role, at: Int) -> Bool {
+  any mark in 0..at { role_at(typed, mark) == role and reaches(typed, mark, at) }
+}
+
+// Says that `marks` has every mark that reaches `at`, and no other.
+spec fn are_marks_before(typed: [Text], at: Int, marks: GlyphMarks) -> Bool {
+  marks.syllable.is_stressed == is_after(typed, :stress, at)
+    and marks.is_break == is_after(typed, :slash, at)
+    and (marks.syllable.placement is not none) == is_after_placement(typed, at)
+    and every mark in 0..at {
+      if is_placement(typed, mark) and reaches(typed, mark, at) {
+        marks.syllable.placement == placement_at(typed, mark)
+      }
+    }
+}
+
+spec fn are_marks_of(typed: [Text], at: Int, marks: GlyphMarks) -> Bool {
+  if role_at(typed, at) == :letter {
+    are_marks_before(typed, at, marks)
+  } else {
+    marks == GlyphMarks {}
+  }
+}
+
+// Says that the glyphs are just what's sung before `end`, and that each has its own marks.
+pub spec fn is_reading(typed: [Text], end: Int, glyphs: [Text], marks: [GlyphMarks]) -> Bool {
+  sources = sung(typed, end)
+  glyphs.size == sources.size
+    and marks.size == sources.size
+    and (every at in 0..sources.size { glyphs[at] == typed[sources[at]] })
+    and every at in 0..sources.size { are_marks_of(typed, sources[at], marks[at]) }
+}
+
+spec fn is_after_placement(typed: [Text], at: Int) -> Bool {
+  is_after(typed, :bar, at) or is_after(typed, :placement, at)
+}
+
+// Any mark but a | has to touch its word.
+spec fn needs_letter(typed: [Text], at: Int) -> Bool {
+  is_after(typed, :stress, at) or is_after(typed, :slash, at) or is_after(typed, :placement, at)
+}
+
+spec fn is_mistake(typed: [Text], at: Int) -> Bool {
+  match role_at(typed, at) {
+    :space => needs_letter(typed, at)
+    :bar => any earlier in 0..at { is_placement(typed, earlier) }
+    :placement => placement_at(typed, at) is none or is_after_placement(typed, at)
+    else => false
+  }
+}
+
+pub spec fn is_well_marked(typed: [Text]) -> Bool {
+  (every at in 0..typed.size { not is_mistake(typed, at) })
+    and not needs_letter(typed, typed.size)
+    and not is_after(typed, :bar, typed.size)
+}
