@@ -6,9 +6,18 @@ import ./words
 data Entry { breaks: List<Size>, line_number: Int }
 
 pub type SyllableList { entries: Map<List<Text>, Entry> }
+  claim every key, entry in @entries { are_breaks(entry.breaks, key.size) }
+
+// Says that cutting a word of `size` glyphs at `breaks` leaves no syllable empty.
+pub spec fn are_breaks(breaks: [Size], size: Int) -> Bool {
+  (every position in breaks { 0 < position < size })
+    and every at in 1..breaks.size { breaks[at - 1] < breaks[at] }
+}
 
 // Returns the position of each syllable but the first, or none if the word isn't listed.
 pub fn SyllableList.breaks_in(self, word: [Text]) -> List<Size>? {
+  claim if result is some(breaks) { are_breaks(breaks, word.size) }
+
   @entries.get(words.key_of(word))?.breaks
 }
 
@@ -20,6 +29,11 @@ fn is_syllable(glyphs: [Text]) -> Bool {
 fn SyllableList.add(edit self, line: Line, typed: Str) {
   var glyphs = List<Text>(), starts = List<Size>()
   for piece in typed.split('-') {
+    invariant every at in 0..starts.size {
+      starts[at] < (starts.get(at + 1) else glyphs.size) <= glyphs.size
+        and not words.has_no_letter(glyphs, starts[at], starts.get(at + 1) else glyphs.size)
+    }
+
     syllable = words.glyphs_of(piece)
     if not is_syllable(syllable) {
       fail line.mistake("\"{typed}\" isn't a word: write it like shep-herd, with no other marks")
