@@ -13,7 +13,14 @@ import ./words
 pub data GlyphMarks { syllable: Marks = Marks {}, is_break: Bool = false }
 
 // `marks` has an item for each glyph.
-pub data MarkedText { glyphs: List<Text>, marks: List<GlyphMarks> } where glyphs.size == marks.size
+pub type MarkedText { pub readonly glyphs: List<Text>, pub readonly marks: List<GlyphMarks> }
+  where glyphs.size == marks.size
+  claim only_letters_are_marked(@glyphs, @marks)
+
+spec fn only_letters_are_marked(glyphs: [Text], marks: [GlyphMarks]) -> Bool {
+  glyphs.size == marks.size
+    and every at in 0..marks.size { words.is_letter(glyphs[at]) or marks[at] == GlyphMarks {} }
+}
 
 fn parse_placement(text: Str) -> Placement? {
   claim result == placement_named(text.bytes)
@@ -45,6 +52,7 @@ pub fn parse(half_line: Str) -> MarkedText {
   while at < typed.size {
     invariant 0 <= at <= typed.size and not is_bracketed(typed, at)
     invariant is_reading(typed, at, glyphs, marks)
+    invariant only_letters_are_marked(glyphs, marks)
     invariant are_marks_before(typed, at, pending)
     invariant is_awaiting_letter == needs_letter(typed, at)
     invariant has_placement == any earlier in 0..at { is_placement(typed, earlier) }

@@ -1,4 +1,6 @@
 // Divides a half-line into syllables.
+part division_rules
+
 import ./fitting { Marks }
 import ./marked_text { MarkedText }
 import ./problems { Problem }
@@ -11,6 +13,11 @@ pub data Syllable { text: Text, marks: Marks, ends_word: Bool }
 
 // A word with a / in it is divided only as it's marked, so "/blessed" has one syllable.
 fn breaks_in(marked: MarkedText, word: Word, list: SyllableList) -> List<Size>? {
+  claim (result is none) == (cuts_in(marked, word, list) is none)
+  claim if result is some(breaks) and cuts_in(marked, word, list) is some(cuts) {
+    cuts.size == breaks.size and every at in 0..cuts.size { cuts[at] == word.from + breaks[at] }
+  }
+
   marks = marked.marks[word.from..word.to]
   if not marks.any(mark => mark.is_break) {
     return list.breaks_in(marked.glyphs[word.from..word.to])
@@ -18,6 +25,10 @@ fn breaks_in(marked: MarkedText, word: Word, list: SyllableList) -> List<Size>? 
 
   var breaks = List<Size>()
   for at in 1..marks.size {
+    invariant breaks.map(offset => word.from + offset)
+      == range_list(word.from + 1, word.from + at)
+        .filter(cut => marked.marks.get(cut)?.is_break else false)
+
     if marks[at].is_break { breaks.push(at) }
   }
 
@@ -32,9 +43,18 @@ fn boundary(glyphs: [Text], word: Word, next: Word) -> Size {
 }
 
 fn syllable_in(marked: MarkedText, from: Size, to: Size, ends_word: Bool) -> Syllable {
+  claim fails == has_placement_inside(marked, from, to)
+  claim if succeeds { is_syllable_at(marked, Span { from, to, ends_word }, result) }
+
   text = marked.glyphs[from..to].join("")
+  proof words.spelling_is_join(marked.glyphs[from..to])
+
   var marks = Marks {}, has_begun = false
   for at in from..to {
+    invariant gathers(marked, from, at, marks) and not has_placement_inside(marked, from, at)
+    invariant has_begun == not words.has_no_letter(marked.glyphs, from, at)
+    invariant marks.placement is none or has_begun
+
     given = marked.marks[at].syllable
     if given.is_stressed { marks.is_stressed = true }
     if given.placement is some(placement) {
@@ -57,13 +77,31 @@ pub fn unlisted_words(marked: MarkedText, list: SyllableList) -> List<Text> {
 }
 
 pub fn divide(marked: MarkedText, list: SyllableList) -> List<Syllable> {
+  spec all_words = words.find_words(marked.glyphs)
+  claim succeeds == can_divide(marked, list, all_words)
+  claim if succeeds {
+    are_syllables_at(marked, spans(marked, list, all_words, all_words.size), result)
+  }
+
   found = words.find_words(marked.glyphs)
   if found.is_empty() { fail Problem.no_words }
 
   var syllables = List<Syllable>(), from = Size(0)
   for at, word in found {
+    invariant from == edge(marked.glyphs, found, at)
+    invariant are_syllables_at(marked, spans(marked, list, found, at), syllables)
+    invariant every done in 0..at { can_divide_word(marked, list, found, done) }
+
     breaks = breaks_in(marked, word, list) else fail Problem.unlisted(unlisted_words(marked, list))
-    for offset in breaks {
+    spec own = word_spans(marked, list, found, at)
+    prove own.size == breaks.size + 1
+    for index, offset in breaks {
+      invariant from == own[index].from
+      invariant are_syllables_at(marked, spans(marked, list, found, at) + own[..index], syllables)
+      invariant every done in 0..index {
+        not has_placement_inside(marked, own[done].from, own[done].to)
+      }
+
       syllables.push(syllable_in(marked, from, word.from + offset, ends_word: false))
       from = word.from + offset
     }

@@ -8,6 +8,12 @@ pub data Word { from: Size, to: Size }
 // The text that some glyphs add up to.
 pub spec fn spelling(glyphs: [Text]) -> [u8] { glyphs.flat_map(glyph => glyph.bytes) }
 
+pub proof fn spelling_is_join(glyphs: [Text]) {
+  claim glyphs.join("") == spelling(glyphs)
+
+  if glyphs.size > 0 { spelling_is_join(glyphs[..glyphs.size - 1]) }
+}
+
 pub fn glyphs_of(text: Str) -> List<Text> {
   claim spelling(result) == text.bytes
 

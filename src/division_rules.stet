@@ -1,0 +1,85 @@
+// Where a half-line is divided, and what each syllable has to get.
+part of syllables
+
+// A syllable's glyphs, which are those in `from..to`.
+pub spec data Span { from: Int, to: Int, ends_word: Bool }
+
+// The places in a word where its slashes divide it, or else the list does.
+spec fn cuts_in(marked: MarkedText, word: Word, list: SyllableList) -> List<Int>? {
+  if not word.from <= word.to <= marked.glyphs.size { return none }
+  if any at in word.from..word.to { marked.marks[at].is_break } {
+    return range_list(word.from + 1, word.to)
+      .filter(at => marked.marks.get(at)?.is_break else false)
+  }
+
+  breaks = try list.breaks_in(marked.glyphs[word.from..word.to])
+  breaks.map(offset => word.from + offset)
+}
+
+// Where the text of word `at` begins, with any punctuation that opens it.
+spec fn edge(glyphs: [Text], found: [Word], at: Int) -> Int {
+  if at <= 0 { return 0 }
+  if at >= found.size { return glyphs.size }
+  gap = glyphs.slice(found[at - 1].to, found[at].from) else []
+  space = gap.find_last_where(glyph => glyph == " ") else return found[at].from
+  found[at - 1].to + space + 1
+}
+
+spec fn word_spans(marked: MarkedText, list: SyllableList, found: [Word], at: Int) -> [Span] {
+  word = found.get(at) else return []
+  cuts = cuts_in(marked, word, list) else return []
+  range_list(0, cuts.size + 1).map(index => Span {
+    from: cuts.get(index - 1) else edge(marked.glyphs, found, at),
+    to: cuts.get(index) else edge(marked.glyphs, found, at + 1),
+    ends_word: index == cuts.size,
+  })
+}
+
+// The syllables of the first `count` words.
+pub spec fn spans(marked: MarkedText, list: SyllableList, found: [Word], count: Int) -> [Span] {
+  if count <= 0 { return [] }
+  spans(marked, list, found, count - 1) + word_spans(marked, list, found, count - 1)
+}
+
+// Says that a syllable has the text in its span, and all the marks there but no others.
+spec fn is_syllable_at(marked: MarkedText, span: Span, syllable: Syllable) -> Bool {
+  0 <= span.from <= span.to <= marked.glyphs.size
+    and syllable.ends_word == span.ends_word
+    and syllable.text.bytes == words.spelling(marked.glyphs[span.from..span.to])
+    and gathers(marked, span.from, span.to, syllable.marks)
+}
+
+spec fn gathers(marked: MarkedText, from: Int, to: Int, marks: Marks) -> Bool {
+  0 <= from <= to <= marked.marks.size
+    and marks.is_stressed == (any at in from..to { marked.marks[at].syllable.is_stressed })
+    and (marks.placement is none)
+      == (every at in from..to { marked.marks[at].syllable.placement is none })
+    and every at in from..to {
+      given = marked.marks[at].syllable.placement
+      given is none or given == marks.placement
+    }
+}
+
+pub spec fn are_syllables_at(marked: MarkedText, places: [Span], syllables: [Syllable]) -> Bool {
+  syllables.size == places.size
+    and every at in 0..places.size { is_syllable_at(marked, places[at], syllables[at]) }
+}
+
+spec fn has_placement_inside(marked: MarkedText, from: Int, to: Int) -> Bool {
+  0 <= from <= to <= marked.marks.size and any at in from..to {
+    marked.marks[at].syllable.placement is not none
+      and not words.has_no_letter(marked.glyphs, from, at)
+  }
+}
+
+spec fn can_divide_word(marked: MarkedText, list: SyllableList, found: [Word], at: Int) -> Bool {
+  found.get(at) is some(word)
+    and cuts_in(marked, word, list) is not none
+    and every span in word_spans(marked, list, found, at) {
+      not has_placement_inside(marked, span.from, span.to)
+    }
+}
+
+pub spec fn can_divide(marked: MarkedText, list: SyllableList, found: [Word]) -> Bool {
+  found.size > 0 and every at in 0..found.size { can_divide_word(marked, list, found, at) }
+}
