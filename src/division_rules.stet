@@ -83,3 +83,16 @@ spec fn can_divide_word(marked: MarkedText, list: SyllableList, found: [Word], a
 pub spec fn can_divide(marked: MarkedText, list: SyllableList, found: [Word]) -> Bool {
   found.size > 0 and every at in 0..found.size { can_divide_word(marked, list, found, at) }
 }
+
+// Says that the spans run from 0 to `end` with no gap or overlap, and that none is empty.
+spec fn covers(places: [Span], end: Int) -> Bool {
+  (every span in places { 0 <= span.from < span.to <= end })
+    and (places.first()?.from else 0) == 0
+    and (places.last()?.to else 0) == end
+    and every at in 1..places.size { places[at - 1].to == places[at].from }
+}
+
+// The text that some syllables add up to.
+pub spec fn spelling(syllables: [Syllable]) -> [u8] {
+  syllables.flat_map(syllable => syllable.text.bytes)
+}

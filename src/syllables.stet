@@ -1,5 +1,5 @@
 // Divides a half-line into syllables.
-part division_rules
+part division_rules, division_proofs
 
 import ./fitting { Marks }
 import ./marked_text { MarkedText }
@@ -78,10 +78,13 @@ pub fn unlisted_words(marked: MarkedText, list: SyllableList) -> List<Text> {
 
 pub fn divide(marked: MarkedText, list: SyllableList) -> List<Syllable> {
   spec all_words = words.find_words(marked.glyphs)
+  spec places = spans(marked, list, all_words, all_words.size)
   claim succeeds == can_divide(marked, list, all_words)
-  claim if succeeds {
-    are_syllables_at(marked, spans(marked, list, all_words, all_words.size), result)
-  }
+  claim if succeeds { are_syllables_at(marked, places, result) }
+
+  // Every glyph, and so every mark, goes to exactly one syllable.
+  claim if succeeds { covers(places, marked.glyphs.size) }
+  claim if succeeds { spelling(result) == words.spelling(marked.glyphs) }
 
   found = words.find_words(marked.glyphs)
   if found.is_empty() { fail Problem.no_words }
@@ -116,5 +119,7 @@ pub fn divide(marked: MarkedText, list: SyllableList) -> List<Syllable> {
     from = to
   }
 
+  proof spans_cover(marked, list, found, found.size)
+  proof syllables_add_up(marked, places, syllables, marked.glyphs.size)
   syllables
 }
