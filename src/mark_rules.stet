@@ -26,7 +26,7 @@ spec fn role_at(typed: [Text], at: Int) -> Role {
 
 // The positions before `end` that are sung: all but the marks, and any space that's left at the
 // start or after another once they're gone.
-pub spec fn sung(typed: [Text], end: Int) -> [Int] {
+spec fn sung(typed: [Text], end: Int) -> [Int] {
   claim every at in result { 0 <= at < end and at < typed.size }
 
   if end <= 0 { return [] }
@@ -36,6 +36,10 @@ pub spec fn sung(typed: [Text], end: Int) -> [Int] {
     :space if before.last() is some(last) and typed[last] != " " => before + [end - 1]
     else => before
   }
+}
+
+pub spec fn sung_text(typed: [Text]) -> [u8] {
+  words.spelling(sung(typed, typed.size).map(at => typed.get(at) else ""))
 }
 
 // Reads "2" or "2-3".
@@ -86,7 +90,7 @@ spec fn are_marks_of(typed: [Text], at: Int, marks: GlyphMarks) -> Bool {
 }
 
 // Says that the glyphs are just what's sung before `end`, and that each has its own marks.
-pub spec fn is_reading(typed: [Text], end: Int, glyphs: [Text], marks: [GlyphMarks]) -> Bool {
+spec fn is_reading(typed: [Text], end: Int, glyphs: [Text], marks: [GlyphMarks]) -> Bool {
   sources = sung(typed, end)
   glyphs.size == sources.size
     and marks.size == sources.size

@@ -41,6 +41,7 @@ pub fn parse(half_line: Str) -> MarkedText {
   spec given = words.glyphs_of(half_line)
   claim succeeds == is_well_marked(given)
   claim if succeeds { is_reading(given, given.size, result.glyphs, result.marks) }
+  claim if succeeds { words.spelling(result.glyphs) == sung_text(given) }
 
   typed = words.glyphs_of(half_line)
   var glyphs = List<Text>(), marks = List<GlyphMarks>(), at = 0
@@ -98,5 +99,6 @@ pub fn parse(half_line: Str) -> MarkedText {
   }
 
   if pending != GlyphMarks {} { fail Problem.stray_mark }
+  prove glyphs == sung(typed, typed.size).map(source => typed.get(source) else "")
   MarkedText { glyphs, marks }
 }

@@ -5,6 +5,7 @@ import ./pattern { Melody }
 import ./problems { Problem }
 import ./syllable_list { SyllableList }
 import ./syllables { Syllable }
+import ./words
 
 // `starts` has the number of the note on which each syllable starts.
 pub type Pointing {
@@ -33,6 +34,21 @@ fn diagnose(melody: Melody, marks: [Marks]) -> Problem {
 pub fn point(typed: Str, melody: Melody, list: SyllableList) -> Part {
   claim if result is :flagged(text, _) { text == typed }
   claim if result is :pointed(pointing) { pointing.melody == melody }
+
+  // A pointed line has the words that were typed, with the marks that were typed.
+  claim if result is :pointed(pointing) {
+    pointing.syllables == syllables.divide(marked_text.parse(typed), list)
+      and syllables.spelling(pointing.syllables) == marked_text.sung_text(words.glyphs_of(typed))
+  }
+
+  // A line that can be read and divided is flagged only if there's no way to sing it.
+  claim if result is :flagged(_, _) and marked_text.is_well_marked(words.glyphs_of(typed)) {
+    marked = marked_text.parse(typed)
+    if syllables.can_divide(marked, list, words.find_words(marked.glyphs)) {
+      given = syllables.divide(marked, list).map(syllable => syllable.marks)
+      every starts: List<Size> { not fitting.is_fit(melody, given, starts) }
+    }
+  }
 
   divided = syllables.divide(marked_text.parse(typed), list) catch problem {
     return :flagged(typed, problem)
