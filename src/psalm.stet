@@ -22,6 +22,13 @@ fn is_verse_number(word: Str) -> Bool {
 
 // Returns a verse's number, which may be empty, and the text that's sung.
 pub fn split_number(verse: Str) -> (Str, Str) {
+  claim result == ("", verse) or verse == "{result.0} {result.1}"
+
+  // No word is taken for a number.
+  claim every at, byte in result.0.bytes {
+    byte is '0'..='9' | '.' | ':' or (0 < at == result.0.size - 1 and byte is 'a' | 'b' | 'c')
+  }
+
   if verse.cut(' ') is (first, some(rest)) and is_verse_number(first) {
     (first, rest)
   } else {
@@ -29,7 +36,23 @@ pub fn split_number(verse: Str) -> (Str, Str) {
   }
 }
 
+// Says that each half of the line was pointed from its own text, and to its own melody.
+spec fn is_verse_of(verse: Verse, line: Line, chant: Pattern, list: SyllableList) -> Bool {
+  (number, text) = split_number(line.text)
+  verse.line_number == line.number
+    and verse.number == number
+    and if text.cut('*') is (first, some(second)) and not second.has('*') {
+      verse.parts.size == 2
+        and verse.parts[0] == pointing.point(first.trim(), chant.first, list)
+        and verse.parts[1] == pointing.point(second.trim(), chant.second, list)
+    } else {
+      verse.parts is [:flagged(whole, :not_two_halves)] and whole == text
+    }
+}
+
 fn point_verse(line: Line, group: Group, chant: Pattern, list: SyllableList) -> Verse {
+  claim is_verse_of(result, line, chant, list) and result.group == group
+
   (number, text) = split_number(line.text)
   parts: List<Part> = match text.split('*').list() {
     [first, second] => [
@@ -55,8 +78,8 @@ pub fn point(lines: [Line], chant: Pattern, list: SyllableList) -> List<Entry> {
   claim result.size == lines.size
   claim every at in 0..lines.size {
     match result[at] {
-      :heading(_) => lines[at].is_comment()
-      :verse(verse) => not lines[at].is_comment() and verse.line_number == lines[at].number
+      :heading(text) => lines[at].is_comment() and text == lines[at].text[1..].trim()
+      :verse(verse) => not lines[at].is_comment() and is_verse_of(verse, lines[at], chant, list)
     }
   }
 
