@@ -62,7 +62,7 @@ proof fn chain_is_fit(notes: [Note], syllables: [Marks], starts: [Size]) {
   claim is_fit(notes, syllables, starts)
 }
 
-proof fn never_runs_backward(notes: [Note], syllables: [Marks], starts: [Size], to: Int) {
+pub proof fn never_runs_backward(notes: [Note], syllables: [Marks], starts: [Size], to: Int) {
   require is_in_order(notes, syllables, starts), 0 <= to <= starts.size
   decreases to
   claim every late in 0..to {

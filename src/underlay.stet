@@ -1,5 +1,8 @@
 // Sets a pointed half-line's syllables under their notes.
+part underlay_rules
+
 import unicode
+import ./fitting
 import ./pattern { Note }
 import ./pointing { Pointing }
 
@@ -30,18 +33,30 @@ fn sign(note: Note) -> Text {
 
 // Returns the notes of a syllable in the ending: its own, and any slurred ones that no other takes.
 // A placement's range leaves out the spare notes inside it, which are only for extra syllables.
-fn notes_for(half: Pointing, at: Size) -> Text {
+fn note_numbers(half: Pointing, at: Size) -> List<Size> {
+  require at < half.starts.size
+  claim result.first() == half.starts[at] and rises(result)
+  claim every number: Size { result.has(number) == is_shown(half, at, number) }
+
   start = half.starts[at]
   last = half.syllables[at].marks.last_note(start)
   next = half.starts.get(at + 1) else half.melody.size
 
-  var signs: List<Text> = [sign(half.melody[start])]
+  var numbers: List<Size> = [start]
   for number in start + 1..max(last + 1, next) {
-    note = half.melody[number]
-    if number == last or note.kind != :spare { signs.push(sign(note)) }
+    invariant numbers.first() == start and rises(numbers)
+    invariant every done: Size {
+      numbers.has(done) == (done < number and is_shown(half, at, done))
+    }
+
+    if number == last or half.melody[number].kind != :spare { numbers.push(number) }
   }
 
-  signs.join("~")
+  numbers
+}
+
+fn notes_for(half: Pointing, at: Size) -> Text {
+  note_numbers(half, at).map(number => sign(half.melody[number])).join("~")
 }
 
 // Returns a block for each recited word, and then one for the whole ending. A word in which the
