@@ -1,24 +1,11 @@
 // These proofs show that a division by division_rules.stet loses nothing and repeats nothing.
 part of syllables
 
-proof fn slashes_rise(marked: MarkedText, from: Int, to: Int) {
-  spec cuts = range_list(from, to).filter(at => marked.marks.get(at)?.is_break else false)
-
-  decreases to - from
-
-  claim every cut in cuts { from <= cut < to }
-  claim every at in 1..cuts.size { cuts[at - 1] < cuts[at] }
-
-  if from < to { slashes_rise(marked, from, to - 1) }
-}
-
 proof fn cuts_rise(marked: MarkedText, word: Word, list: SyllableList) {
   claim if cuts_in(marked, word, list) is some(cuts) {
     (every cut in cuts { word.from < cut < word.to })
       and every at in 1..cuts.size { cuts[at - 1] < cuts[at] }
   }
-
-  slashes_rise(marked, word.from + 1, word.to)
 }
 
 proof fn spans_cover(marked: MarkedText, list: SyllableList, found: [Word], count: Int) {

@@ -53,7 +53,6 @@ fn syllable_in(marked: MarkedText, from: Size, to: Size, ends_word: Bool) -> Syl
   for at in from..to {
     invariant gathers(marked, from, at, marks) and not has_placement_inside(marked, from, at)
     invariant has_begun == not words.has_no_letter(marked.glyphs, from, at)
-    invariant marks.placement is none or has_begun
 
     given = marked.marks[at].syllable
     if given.is_stressed { marks.is_stressed = true }

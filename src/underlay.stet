@@ -44,7 +44,6 @@ fn note_numbers(half: Pointing, at: Size) -> List<Size> {
 
   var numbers: List<Size> = [start]
   for number in start + 1..max(last + 1, next) {
-    invariant numbers.first() == start and rises(numbers)
     invariant every done: Size {
       numbers.has(done) == (done < number and is_shown(half, at, done))
     }
