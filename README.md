@@ -55,15 +55,33 @@ The last three are the editor's placements. A placed syllable needs no stress to
 The program works backward from the last syllable. Among the notes that leave the rest singable, each syllable takes an accented note if it can, a spare note only if it must, and otherwise the latest.
 
 ## What's proved
-For every melody, and every half-line once it has been divided into marked syllables:
-- Each syllable is sung once and in order, and no plain or accented note is left out. Two syllables share a note of the ending only if both were placed there.
-- A syllable on an accented note is marked as stressed, or was placed there.
-- Every placed syllable is on the note that it was given.
-- The search gives up only if no assignment of syllables to notes keeps those rules.
+The proofs begin once the three files have been read into lines, a word list and two melodies. They end with the notes that each syllable is to be shown with, before anything is laid out in columns. They're about runs that finish, and don't rule out a crash.
 
-It's also proved that a flagged half-line keeps the text that it was given, that the verses keep their order with none lost, and that they're assigned to A and B in turn.
+**Verses**
+- The verses and headings keep their order, with none lost, and the verses are assigned to A and B in turn.
+- The text before a verse's `*` is pointed to the first melody, and the text after it to the second. A verse without exactly one `*` is flagged whole.
+- All that's set aside as a verse's number is a first word made of digits, dots and colons, and perhaps a final a, b or c.
+
+**Words and marks**
+- A pointed half-line's syllables add up to what was typed, less its marks and spare spaces.
+- Each word is divided at its slashes, or else where looking it up in the list says. No syllable is empty.
+- Each stress and placement goes to the syllable that has the next letter after it, and no syllable gets one that wasn't typed.
+
+**The fit**
+- Each syllable is sung once and in order, and no plain or accented note is left out. Two syllables share a note of the ending only if both were placed there.
+- A syllable that starts on an accented note is marked as stressed, or was placed there.
+- Every placed syllable is on the notes that it was given.
+- A syllable of the ending is shown with those notes in order, apart from spare ones inside a placement, and then any slurred notes before the next syllable's. Every note of the ending but a spare one goes to some syllable in this way.
+
+**Flags**
+- A half-line is flagged only if its marks break a rule in NOTES.md, a `<…>` doesn't name notes, it has no words, a word with no slash isn't found in the list, or no assignment of its syllables to notes keeps the rules of the fit.
+- A flagged half-line keeps the text that it was given.
 
 ## What's only tested
+- Reading the three files, looking a word up in the list, and recognizing a heading or a verse's number. The proofs also take on trust which characters count as letters and apostrophes.
 - Which fit is chosen when there are several. It's compared with a model that tries them all.
-- Reading the three files and their marks, dividing words, and the reasons given for flags.
-- Printing the copy: that notes stand over their syllables, and that it has every word in order and no others.
+- Printing the copy. A test draws psalms, melodies and widths at random, and proofreads the result. Every word, digit, hyphen, verse number, heading and group letter has to be there in order, with nothing else. Each syllable's notes have to begin in its column, and a row may be too wide only if it can't be split.
+- The reasons given for flags, `--unlisted` and the exit codes.
+
+## What's checked as it runs
+- That a melody has one reciting note, and an ending that begins with a plain or accented note. A pattern that doesn't is refused.
