@@ -120,6 +120,16 @@ test "a file that can't be used is named, and no copy is printed" with scenarios
   })
 }
 
+test "a word processor's line break doesn't hide a verse in the heading above it" with scenarios {
+  with_verses(
+    "# Psalm 23\u{2028}1 my ^soul * I shall not ^want\n2 my ^soul * I shall not ^want",
+    () => {
+      expect run_command(arguments)
+        == refused("verses:1: this line has an unusual line break in it: retype it with Enter")
+    },
+  )
+}
+
 test "a reader that goes away ends the tool with 141" with scenarios {
   with_verses("my ^soul * I shall not ^want", () => {
     process = start_command(arguments)
