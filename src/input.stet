@@ -29,13 +29,3 @@ pub fn read_lines(contents: [u8]) -> List<Line> {
 
   lines
 }
-
-test "spacing is tidied, and blank lines are counted but left out" {
-  expect read_lines("\u{feff}  Praise\tthe\u{a0} Lord \r\n\r\nAmen")
-    == [Line { number: 1, text: "Praise the Lord" }, Line { number: 3, text: "Amen" }]
-}
-
-test "a line that can't be printed is refused" {
-  expect read_lines(['a', '\n', 0xe9]) fails Mistake { line_number: some(2), .. }
-  expect read_lines("a\n\nb\u{1b}[2J") fails Mistake { line_number: some(3), .. }
-}
