@@ -24,6 +24,7 @@
 - In the list, accents count, but not the kind of apostrophe, or one at a word's edge. A word that's divided two ways makes the list unusable.
 - `--unlisted` exits with 0, and passes over a line whose marks can't be read.
 - Each flag is repeated on standard error, with its line number.
-- A file of no verses is refused, and so is any file with a control character or a text direction mark. Runs of spaces and tabs become one space.
+- A file of no verses is refused, and so is any file with a control character or a text direction mark.
+- A line ends with LF or CR LF. A file is refused if any other kind of line break has text on both sides of it in a line. Runs of spaces and tabs become one space.
 - A syllable's notes begin over its first character, which may be punctuation that opens it. The reciting note is shown once, over a half-line's first word.
 - Headings, flags and the key aren't wrapped. A word or an ending is never split across rows, even if it's wider than `--width`.

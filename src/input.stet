@@ -10,6 +10,11 @@ pub fn Line.mistake(self, message: Str) -> Mistake { Mistake { line_number: @num
 
 pub fn Line.is_comment(self) -> Bool { @text.starts_with("#") }
 
+// Some editors show these as the end of a line, and some don't.
+fn is_line_break(char: Char) -> Bool {
+  char is '\r' | '\u{b}' | '\u{c}' | '\u{85}' | '\u{2028}' | '\u{2029}'
+}
+
 // Returns the lines that aren't blank, with one space between their words and none at the ends.
 pub fn read_lines(contents: [u8]) -> List<Line> {
   var lines = List<Line>(), number = 0
@@ -19,7 +24,14 @@ pub fn read_lines(contents: [u8]) -> List<Line> {
       else fail Mistake { line_number: number, message: "this line isn't UTF-8 text" }
 
     // Files that were joined together can have a byte-order mark on any line.
-    line = Line { number, text: unicode.words(typed.trim_prefix("\u{feff}")).join(" ") }
+    text = unicode.trim(typed.trim_prefix("\u{feff}"))
+    line = Line { number, text: unicode.words(text).join(" ") }
+
+    // It could part two verses, or just the halves of one, so either reading would be a guess.
+    if text.chars.any(char => is_line_break(char)) {
+      fail line.mistake("this line has an unusual line break in it: retype it with Enter")
+    }
+
     if line.text.chars.any(char => char.is_unsafe_to_print()) {
       fail line.mistake("this line has a control character or a text direction mark")
     }
