@@ -104,6 +104,12 @@ test "--unlisted prints each missing word once, in a form that the list accepts"
   })
 }
 
+test "--unlisted finds the words of a line that has another mistake too" with scenarios {
+  with_verses("sh<1>epherd, my ^God * I shall not ^want\nthe Lord is my ^King", () => {
+    expect run_command("{arguments} --unlisted") == CommandResult { stdout: "God\nKing\n" }
+  })
+}
+
 fn refused(message: Str) -> CommandResult {
   CommandResult { exit_code: 2, stderr: "point: {message}\n" }
 }
