@@ -110,6 +110,28 @@ test "--unlisted finds the words of a line that has another mistake too" with sc
   })
 }
 
+test "--unlisted prints just the missing words, whatever else flags their lines" (seed: u64)
+    with scenarios {
+  // These can all be read, though some can't be sung, and a verse may get any number of halves.
+  known: List<Text> = ["my", "^soul,", "Zi/on", "sh<1>epherd", "<9>Lord", "<1>I", "—", "*"]
+  var rng = random.new(seed), verses = "", expected = ""
+  for number in 1..=1 + rng.below(4) {
+    verses.add("\n{number} my")
+    for at in 0..rng.below(9) {
+      if rng.below(3) == 0 {
+        verses.add(" ^new{number}x{at};")
+        expected.add("new{number}x{at}\n")
+      } else {
+        verses.add(" {known[rng.below(known.size)]}")
+      }
+    }
+  }
+
+  with_verses(verses, () => {
+    expect run_command("{arguments} --unlisted") == CommandResult { stdout: expected }
+  })
+}
+
 fn refused(message: Str) -> CommandResult {
   CommandResult { exit_code: 2, stderr: "point: {message}\n" }
 }
