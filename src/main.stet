@@ -87,7 +87,7 @@ fn run(options: Options) -> u8 {
   })
 
   if options.unlisted {
-    print(psalm.unlisted_words(entries).map(word => "{word}\n").join(""))
+    print(psalm.unlisted_words(entries, list).map(word => "{word}\n").join(""))
     return 0
   }
 

@@ -1,9 +1,11 @@
 // Points a file of verses, and shares them between the two groups.
 import unicode
 import ./input { Line }
+import ./marked_text
 import ./pattern { Pattern }
 import ./pointing { Part }
 import ./syllable_list { SyllableList }
+import ./syllables
 import ./words
 
 pub type Group = a | b
@@ -101,16 +103,20 @@ pub fn point(lines: [Line], chant: Pattern, list: SyllableList) -> List<Entry> {
   entries
 }
 
-// Returns each word that flagged a line by being missing from the syllable list, as it was first
-// spelled.
-pub fn unlisted_words(entries: [Entry]) -> List<Text> {
+// Returns each word that the list lacks, as it was first spelled. A flag gives only the first
+// problem that was found, so this looks at the text of every flagged part.
+pub fn unlisted_words(entries: [Entry], list: SyllableList) -> List<Text> {
   var seen = Set<List<Text>>(), unlisted = List<Text>()
   for entry in entries {
     :verse(verse) = entry else continue
     for part in verse.parts {
-      :flagged(_, :unlisted(missing)) = part else continue
-      for word in missing {
-        if seen.add(words.key_of(words.glyphs_of(word))) { unlisted.push(word) }
+      :flagged(typed, _) = part else continue
+      for half in typed.split('*') {
+        // If its marks can't be read, there's no telling what its words are.
+        marked = marked_text.parse(half) catch _ { continue }
+        for word in syllables.unlisted_words(marked, list) {
+          if seen.add(words.key_of(words.glyphs_of(word))) { unlisted.push(word) }
+        }
       }
     }
   }
