@@ -15,6 +15,11 @@ test "words are divided as the list says, and keep their spelling and punctuatio
   expect divided("he restoreth").map(syllable => syllable.ends_word) == [true, false, false, true]
 }
 
+test "an apostrophe that was typed backward doesn't make two words of one" {
+  list = syllable_list.parse(input.read_lines("name name's s"))
+  expect divide(marked_text.parse("Name‘s"), list).map(syllable => syllable.text) == ["Name‘s"]
+}
+
 test "a slash overrules the list, and needs no entry in it" {
   expect texts("blessed /blessed ble/ssed Zi/on") == "bless·ed ·blessed ·ble·ssed ·Zi·on"
 }
