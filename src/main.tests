@@ -94,6 +94,42 @@ test "a drawn psalm gets a true copy, and each of its flags is reported" (seed: 
   })
 }
 
+// Points a drawn psalm, after passing each of its three files through `retype`.
+fn point_retyped(given: drawn.Psalm, retype: fn(Str) -> Text) -> CommandResult {
+  write_file("verses", retype(given.verses_file()))
+  write_file("list", retype(drawn.list))
+  write_file("tone", retype(given.pattern_file()))
+  run_command(arguments)
+}
+
+const apostrophes: List<Char> = ['\'', '’', '‘', 'ʼ', '´', '`', '′']
+
+fn with_apostrophes(text: Str, choose: fn() -> Char) -> Text {
+  var retyped = ""
+  for char in text.chars {
+    retyped.push_char(if apostrophes.has(char) { choose() } else { char })
+  }
+
+  retyped
+}
+
+fn straightened(text: Str) -> Text { with_apostrophes(text, () => '\'') }
+
+test "a drawn psalm is pointed the same, however each apostrophe was typed" (seed: u64)
+    with scenarios {
+  var rng = random.new(seed)
+  given = drawn.psalm_from(edit rng)
+  with_verses("", () => {
+    plain = point_retyped(given, file => straightened(file))
+    mixed = point_retyped(
+      given,
+      file => with_apostrophes(file, () => apostrophes[rng.below(apostrophes.size)]),
+    )
+    expect mixed.exit_code == plain.exit_code
+    expect straightened(mixed.stdout) == plain.stdout
+  })
+}
+
 test "--unlisted prints each missing word once, in a form that the list accepts" with scenarios {
   with_verses("1 'Tis my God, * my GOD’s Zi/on\n2 My god * is my ^King.", () => {
     missing = run_command("{arguments} --unlisted")
