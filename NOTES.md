@@ -21,7 +21,7 @@
 - A verse's first word is its number, and isn't sung, if it looks like 4, 4., 4b or 23:4. Other digits, and `&`, are words that the list must have.
 - A half-line is flagged if a mark has no syllable after it, if `^`, `/` or `<2>` is followed by a space, if a syllable has two placements or one in its middle, or if a `|` comes after another placement.
 - A `^` may stand anywhere in its syllable, before a letter.
-- In the list, accents count, but not the kind of apostrophe, or one at a word's edge. A word that's divided two ways makes the list unusable.
+- In the list, accents count, but not the kind of apostrophe, or one at a word's edge. The kinds are ``' ’ ‘ ʼ ´ ` ′``. A word that's divided two ways makes the list unusable.
 - `--unlisted` exits with 0, and passes over a half-line whose marks can't be read. No other flag hides a word from it.
 - Each flag is repeated on standard error, with its line number.
 - A file of no verses is refused, and so is any file with a control character or a text direction mark.

@@ -27,12 +27,15 @@ pub fn glyphs_of(text: Str) -> List<Text> {
   glyphs
 }
 
-// Digits and & count as letters, because they're sung too.
+// Digits and & count as letters, because they're sung too. The apostrophe ʼ doesn't, though
+// Unicode calls it one.
 pub fn is_letter(glyph: Str) -> Bool {
   glyph.chars.any(char => unicode.is_letter(char) or unicode.is_digit(char) or char == '&')
+    and not is_apostrophe(glyph)
 }
 
-pub fn is_apostrophe(glyph: Str) -> Bool { glyph == "'" or glyph == "’" }
+// Accepts what keyboards and autocorrect put in an apostrophe's place, too.
+pub fn is_apostrophe(glyph: Str) -> Bool { glyph is "'" | "’" | "‘" | "ʼ" | "´" | "`" | "′" }
 
 // A word is a run of letters, which may have apostrophes between them. So "loving-kindness" is two.
 spec fn is_word(glyphs: [Text], word: Word) -> Bool {
