@@ -194,6 +194,15 @@ test "a word processor's line break doesn't hide a verse in the heading above it
   )
 }
 
+test "a soft hyphen doesn't split a word, and an invisible line takes no turn" with scenarios {
+  verse = "my ^shepherd * I shall not ^want"
+  with_verses("{verse}\n{verse}", () => {
+    plain = run_command(arguments)
+    write_file("verses", "{verse.replace("shep", "shep\u{ad}")}\n\u{200b}\n{verse}")
+    expect run_command(arguments) == plain
+  })
+}
+
 test "a reader that goes away ends the tool with 141" with scenarios {
   with_verses("my ^soul * I shall not ^want", () => {
     process = start_command(arguments)
