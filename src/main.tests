@@ -130,6 +130,28 @@ test "a drawn psalm is pointed the same, however each apostrophe was typed" (see
   })
 }
 
+test "a drawn psalm is pointed the same, with invisible characters anywhere in its files" (
+  seed: u64,
+) with scenarios {
+  invisible: List<Char> = ['\u{ad}', '\u{200b}', '\u{2060}', '\u{feff}']
+  var rng = random.new(seed)
+  given = drawn.psalm_from(edit rng)
+  with_verses("", () => {
+    plain = point_retyped(given, file => "\n{file}")
+    pasted = point_retyped(given, file => {
+      var retyped = ""
+      for char in "\n{file}".chars {
+        while rng.below(8) == 0 { retyped.push_char(invisible[rng.below(invisible.size)]) }
+        retyped.push_char(char)
+      }
+
+      retyped
+    })
+
+    expect pasted == plain
+  })
+}
+
 test "--unlisted prints each missing word once, in a form that the list accepts" with scenarios {
   with_verses("1 'Tis my God, * my GOD’s Zi/on\n2 My god * is my ^King.", () => {
     missing = run_command("{arguments} --unlisted")
