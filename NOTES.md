@@ -26,5 +26,6 @@
 - Each flag is repeated on standard error, with its line number.
 - A file of no verses is refused, and so is any file with a control character or a text direction mark.
 - A line ends with LF or CR LF. A file is refused if any other kind of line break has text on both sides of it in a line. Runs of spaces and tabs become one space.
+- Soft hyphens, zero-width spaces, word joiners and byte-order marks are dropped from every file. So they neither divide a word nor part two.
 - A syllable's notes begin over its first character, which may be punctuation that opens it. The reciting note is shown once, over a half-line's first word.
 - Headings, flags and the key aren't wrapped. A word or an ending is never split across rows, even if it's wider than `--width`.

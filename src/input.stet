@@ -15,6 +15,17 @@ fn is_line_break(char: Char) -> Bool {
   char is '\r' | '\u{b}' | '\u{c}' | '\u{85}' | '\u{2028}' | '\u{2029}'
 }
 
+// Leaves out soft hyphens, zero-width spaces, word joiners and byte-order marks. They come with
+// pasted text and joined files, and would split a word where the volunteer can see nothing.
+fn visible(typed: Str) -> Text {
+  var text = ""
+  for char in typed.chars {
+    if char is not '\u{ad}' | '\u{200b}' | '\u{2060}' | '\u{feff}' { text.push_char(char) }
+  }
+
+  text
+}
+
 // Returns the lines that aren't blank, with one space between their words and none at the ends.
 pub fn read_lines(contents: [u8]) -> List<Line> {
   var lines = List<Line>(), number = 0
@@ -23,12 +34,11 @@ pub fn read_lines(contents: [u8]) -> List<Line> {
     typed = bytes.utf8()
       else fail Mistake { line_number: number, message: "this line isn't UTF-8 text" }
 
-    // Files that were joined together can have a byte-order mark on any line.
-    text = unicode.trim(typed.trim_prefix("\u{feff}"))
+    text = visible(typed)
     line = Line { number, text: unicode.words(text).join(" ") }
 
     // It could part two verses, or just the halves of one, so either reading would be a guess.
-    if text.chars.any(char => is_line_break(char)) {
+    if unicode.trim(text).chars.any(char => is_line_break(char)) {
       fail line.mistake("this line has an unusual line break in it: retype it with Enter")
     }
 
