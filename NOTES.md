@@ -4,6 +4,12 @@
 - **What if an editor's placement can't be sung?** The spec says both that a placement always wins and that a line that can't fit is flagged. Here a placement overrules the stress marks and the program's own choice, and is never moved or ignored. If the other syllables can't be fitted around it, the half-line is flagged.
 - **What about a word that isn't in the syllable list?** Its half-line is flagged. A guess could put the whole ending on the wrong syllables with no warning.
 - **Does a chant have more than two endings?** The spec speaks only of half-lines and their closing melodies, so there's no opening intonation, no flex and no double chant.
+- **Can a verse begin with a number that's sung?** In `1000 shall fall`, 1000 is taken for the verse's number, and goes in the margin with no warning. Spelling it out avoids that. The alternative is a sign for verse numbers.
+- **Should a heading give the turn back to group A?** It doesn't, so a file's second psalm may begin with B. If it did, so would a heading over the Gloria.
+- **Can a comment follow a melody on its line?** A pitch may have any name, so `c | ^d c # mediant` has two more notes, `#` and `mediant`, and verses are pointed to them with no warning. The alternative is to reserve a lone `#`.
+- **Should a mark before a dash be flagged?** `Lord^ is` is flagged, but `Lord^—is` stresses "is" with no warning, since a mark goes to the next letter.
+- **Should `--unlisted` say when it passes over a half-line?** It's silent about one whose marks can't be read, so an empty answer doesn't always mean that the list is complete. A normal run flags that half-line.
+- **Does the list have to divide Indic conjuncts?** A word that's listed with a hyphen inside one, such as `धर्-म`, isn't found, and its half-line is flagged. `ध-र्म`, or a slash in the verse, works.
 
 ## Rules that must always hold
 1. Every syllable is sung once, and in order. The melody never runs backward, and loses no note that it needs.
