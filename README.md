@@ -21,7 +21,7 @@ The copy needs a fixed-width font, and begins like this:
 A half-line that can't fit is printed as you typed it, under `!!` and the reason. The exit code is then 1. It's 2 if a file or an option can't be used, and 3 if the copy couldn't be written.
 
 ## The three files
-All are UTF-8 text.
+All are UTF-8 text, with ordinary line endings (LF or CR LF).
 
 **The verses** go one to a line, with or without a number. A line that begins with `#` is a heading.
 
@@ -55,7 +55,7 @@ The last three are the editor's placements. A placed syllable needs no stress to
 The program works backward from the last syllable. Among the notes that leave the rest singable, each syllable takes an accented note if it can, a spare note only if it must, and otherwise the latest.
 
 ## What's proved
-The proofs begin once the three files have been read into lines, a word list and two melodies. They end with the notes that each syllable is to be shown with, before anything is laid out in columns. They're about runs that finish, and don't rule out a crash.
+The proofs begin once the three files have been read into lines, a word list and two melodies. So "typed" here means a line as it was read, with its spacing tidied and its invisible characters dropped. The proofs end with the notes that each syllable is to be shown with, before anything is laid out in columns. They're about runs that finish, and don't rule out a crash.
 
 **Verses**
 - The verses and headings keep their order, with none lost, and the verses are assigned to A and B in turn.
@@ -78,7 +78,7 @@ The proofs begin once the three files have been read into lines, a word list and
 - A flagged half-line keeps the text that it was given.
 
 ## What's only tested
-- Reading the three files, looking a word up in the list, and recognizing a heading or a verse's number. The proofs also take on trust which characters count as letters and apostrophes.
+- Reading the three files, looking a word up in the list, and recognizing a heading or a verse's number. The proofs also take on trust where each character ends, with its accents, and which characters count as letters and apostrophes.
 - Which fit is chosen when there are several. It's compared with a model that tries them all.
 - Printing the copy. A test draws psalms, melodies and widths at random, and proofreads the result. Every word, digit, hyphen, verse number, heading and group letter has to be there in order, with nothing else. Each syllable's notes have to begin in its column, and a row may be too wide only if it can't be split.
 - The reasons given for flags, `--unlisted` and the exit codes.
