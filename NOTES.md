@@ -1,15 +1,9 @@
 # Notes
 
 ## Open questions about the spec
-- **What if an editor's placement can't be sung?** The spec says both that a placement always wins and that a line that can't fit is flagged. Here a placement overrules the stress marks and the program's own choice, and is never moved or ignored. If the other syllables can't be fitted around it, the half-line is flagged.
-- **What about a word that isn't in the syllable list?** Its half-line is flagged. A guess could put the whole ending on the wrong syllables with no warning.
-- **Does a chant have more than two endings?** The spec speaks only of half-lines and their closing melodies, so there's no opening intonation, no flex and no double chant.
-- **Can a verse begin with a number that's sung?** In `1000 shall fall`, 1000 is taken for the verse's number, and goes in the margin with no warning. Spelling it out avoids that. The alternative is a sign for verse numbers.
-- **Should a heading give the turn back to group A?** It doesn't, so a file's second psalm may begin with B. If it did, so would a heading over the Gloria.
 - **Can a comment follow a melody on its line?** A pitch may have any name, so `c | ^d c # mediant` has two more notes, `#` and `mediant`, and verses are pointed to them with no warning. The alternative is to reserve a lone `#`.
 - **Should a mark before a dash be flagged?** `Lord^ is` is flagged, but `Lord^—is` stresses "is" with no warning, since a mark goes to the next letter.
 - **Should `--unlisted` say when it passes over a half-line?** It's silent about one whose marks can't be read, so an empty answer doesn't always mean that the list is complete. A normal run flags that half-line.
-- **Does the list have to divide Indic conjuncts?** A word that's listed with a hyphen inside one, such as `धर्-म`, isn't found, and its half-line is flagged. `ध-र्म`, or a slash in the verse, works.
 
 ## Rules that must always hold
 1. Every syllable is sung once, and in order. The melody never runs backward, and loses no note that it needs.
@@ -20,14 +14,19 @@
 6. The two groups take turns, verse by verse.
 
 ## Other rules
+- A placement overrules the stress marks and the program's own choice. One that can't be sung flags its half-line, and is never moved or ignored.
+- A word that isn't in the list, and has no slash, flags its half-line. It's never guessed at.
+- A chant has no intonation, flex or second pair of endings, for now.
 - A pattern's ending has to begin with a plain or accented note.
 - A short half-line may have no syllable on the reciting note.
 - A stress may fall on a plain or spare note. So if the last note can't be slurred, a line that ends on a stress uses the stress before it.
-- A verse without exactly one `*` is flagged whole. A flagged verse still takes its group's turn, and neither a heading nor a verse's number changes the turn.
-- A verse's first word is its number, and isn't sung, if it looks like 4, 4., 4b or 23:4. Other digits, and `&`, are words that the list must have.
+- A verse without exactly one `*` is flagged whole. A flagged verse still takes its group's turn.
+- Neither a heading nor a verse's number changes whose turn it is, so a file's second psalm may begin with B.
+- A verse's first word is its number, and isn't sung, if it looks like 4, 4., 4b, 23:4 or 1000. Other digits, and `&`, are words that the list must have.
 - A half-line is flagged if a mark has no syllable after it, if `^`, `/` or `<2>` is followed by a space, if a syllable has two placements or one in its middle, or if a `|` comes after another placement.
 - A `^` may stand anywhere in its syllable, before a letter.
 - In the list, accents count, but not the kind of apostrophe, or one at a word's edge. The kinds are ``' ’ ‘ ʼ ´ ` ′``. A word that's divided two ways makes the list unusable.
+- A word that's listed with a hyphen inside an Indic conjunct isn't found.
 - `--unlisted` exits with 0, and passes over a half-line whose marks can't be read. No other flag hides a word from it.
 - Each flag is repeated on standard error, with its line number.
 - A file of no verses is refused, and so is any file with a control character or a text direction mark.

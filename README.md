@@ -23,7 +23,7 @@ A half-line that can't fit is printed as you typed it, under `!!` and the reason
 ## The three files
 All are UTF-8 text, with ordinary line endings (LF or CR LF).
 
-**The verses** go one to a line, with or without a number. A line that begins with `#` is a heading.
+**The verses** go one to a line, with or without a number. A first word such as `1000` is taken for the verse's number, so spell out a number that's sung there. A line that begins with `#` is a heading.
 
     1 The ^Lord is my ^shepherd; * ^therefore can I lack ^nothing.
 
@@ -38,7 +38,7 @@ All are UTF-8 text, with ordinary line endings (LF or CR LF).
 
 The last three are the editor's placements. A placed syllable needs no stress to take an accented note, and two neighbors placed on one note share it. So placements can rescue a line that's too short or too long for the ending, such as `<1-2>my ^soul`.
 
-**The syllable list** has every word of the verses, in any case, with any number on a line: `shep-herd Lord con-vert`. List the parts of a compound such as loving-kindness separately. In this file and the pattern, a line that begins with `#` is a comment.
+**The syllable list** has every word of the verses, in any case, with any number on a line: `shep-herd Lord con-vert`. List the parts of a compound such as loving-kindness separately. A word that's listed with a hyphen inside an Indic conjunct, such as `धर्-म`, isn't found, so list it as `ध-र्म`, or divide it with a slash in the verse. In this file and the pattern, a line that begins with `#` is a comment.
 
 **The pattern** gives each half's reciting note, a `|`, and its ending. Name the pitches however you like.
 
