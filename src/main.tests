@@ -5,7 +5,11 @@ import ./drawn
 import ./proofreader
 
 const tone = "first: c | ^d (c) ~c\nsecond: c | b c ^a (g) ~g\n"
-const list = "the Lord is my shep-herd I shall not want he re-stor-eth soul\n"
+const list = """
+  the Lord is my shep-herd I shall not want he re-stor-eth soul
+  there-fore can lack noth-ing O lov-ing kind-ness good Name's sake for
+
+  """
 const key = "\n\nKey: | leave the reciting note, ^ accent, ( ) extra note, ~ same syllable\n"
 const arguments = "verses -s list -p tone"
 
@@ -203,6 +207,31 @@ test "a file that can't be used is named, and no copy is printed" with scenarios
 
     write_file("list", "bless-ed\nblessed")
     expect run_command(arguments) == refused("list:2: \"blessed\" is divided another way on line 1")
+  })
+}
+
+test "a comment after a melody is refused, and isn't sung" with scenarios {
+  advice =
+    "a pitch can't begin with #: a comment needs a line of its own, and a sharp goes after its note"
+  with_verses("1 The ^Lord is my ^shepherd; * I ^shall not ^want.", () => {
+    write_file("tone", "first: c | ^d (c) ~c # mediant\nsecond: c | b c ^a (g) ~g\n")
+    expect run_command(arguments) == refused("tone:1: {advice}")
+
+    write_file("tone", "# Tone 8\nfirst: c | ^d (c) ~c\nsecond: c | b c ^a (g) ~g #final\n")
+    expect run_command(arguments) == refused("tone:3: {advice}")
+  })
+}
+
+test "a pattern may have sharps, and comments on lines of their own" with scenarios {
+  expected = """
+         d              | ^e   d
+    A 1  The Lord is my | shep-herd; *
+           d             | c# d    ^b   a
+           therefore can | I  lack noth-ing.
+    """
+  with_verses("1 The ^Lord is my ^shepherd; * therefore can I lack ^nothing.", () => {
+    write_file("tone", "# Tone 8, up a tone\nfirst: d | ^e (d) ~d\nsecond: d | c# d ^b (a) ~a\n")
+    expect run_command(arguments) == CommandResult { stdout: expected + key }
   })
 }
 
