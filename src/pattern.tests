@@ -46,3 +46,22 @@ test "a drawn pattern is read back note for note" (seed: u64) {
   expect parse_text(psalm.pattern_file())
     == Pattern { first: psalm.melodies[0], second: psalm.melodies[1] }
 }
+
+test "a comment or a stray sharp, anywhere in a drawn melody, is neither sung nor dropped" (
+  seed: u64,
+) {
+  strays: List<Text> = ["#", "#f", "##", "# see p. 3 (Tone 8)", "^#f", "~#", "(#)", "(#f)"]
+  var rng = random.new(seed)
+  melodies = drawn.psalm_from(edit rng).pattern_file().lines().map(line => Text(line))
+  for index, melody in melodies {
+    words = melody.words().map(word => Text(word))
+    for at in 1..=words.size {
+      // It may come between two words, or take the place of a note.
+      end = if at < words.size and words[at] != "|" { at + rng.below(2) } else { at }
+      var lines = copy melodies
+      lines[index] =
+        "{words[..at].join(" ")} {strays[rng.below(strays.size)]} {words[end..].join(" ")}"
+      expect refusal(lines.join("\n")).starts_with("{index + 1}: a pitch can't begin with #")
+    }
+  }
+}
