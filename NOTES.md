@@ -1,7 +1,6 @@
 # Notes
 
 ## Open questions about the spec
-- **Can a comment follow a melody on its line?** A pitch may have any name, so `c | ^d c # mediant` has two more notes, `#` and `mediant`, and verses are pointed to them with no warning. The alternative is to reserve a lone `#`.
 - **Should a mark before a dash be flagged?** `Lord^ is` is flagged, but `Lord^—is` stresses "is" with no warning, since a mark goes to the next letter.
 - **Should `--unlisted` say when it passes over a half-line?** It's silent about one whose marks can't be read, so an empty answer doesn't always mean that the list is complete. A normal run flags that half-line.
 

@@ -40,7 +40,7 @@ The last three are the editor's placements. A placed syllable needs no stress to
 
 **The syllable list** has every word of the verses, in any case, with any number on a line: `shep-herd Lord con-vert`. List the parts of a compound such as loving-kindness separately. A word that's listed with a hyphen inside an Indic conjunct, such as `धर्-म`, isn't found, so list it as `ध-र्म`, or divide it with a slash in the verse. In this file and the pattern, a line that begins with `#` is a comment.
 
-**The pattern** gives each half's reciting note, a `|`, and its ending. Name the pitches however you like.
+**The pattern** gives each half's reciting note, a `|`, and its ending. Name the pitches however you like, but don't begin a name with `#`, or the pattern is refused. A sharp goes after its note, as in `f#`, and a comment needs a line of its own. Any other word after a melody is taken for a note.
 
     first:  c | ^d (c) ~c
     second: c | b c ^a (g) ~g
@@ -84,4 +84,4 @@ The proofs begin once the three files have been read into lines, a word list and
 - The reasons given for flags, `--unlisted` and the exit codes.
 
 ## What's checked as it runs
-- That a melody has one reciting note, and an ending that begins with a plain or accented note. A pattern that doesn't is refused.
+- That a melody has one reciting note, an ending that begins with a plain or accented note, and no pitch that begins with `#`. A pattern that doesn't is refused.

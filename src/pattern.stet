@@ -46,6 +46,13 @@ fn parse_note(word: Str) -> Note? {
 }
 
 fn parse_melody(line: Line, text: Str) -> Melody {
+  // Dropping the rest of the line would be a guess, since "f #" may be a mistyped sharp.
+  if text.replace("|", " ").words().any(word => word.trim_chars(signs).starts_with("#")) {
+    fail line.mistake(
+      "a pitch can't begin with #: a comment needs a line of its own, and a sharp goes after its note"
+    )
+  }
+
   (before, some(ending)) =
     text.cut('|') else fail line.mistake("expected a | between the reciting note and the ending")
 

@@ -40,6 +40,10 @@ test "a note has a pitch and at most one sign" {
     == "1: \"{word}\" isn't a note: write it like g, ^g, (g) or ~g"
 }
 
+test "a # is refused even where it touches the label or the bar" {
+  expect refusal(each("first:#f | d", "first: c |#d")).starts_with("1: a pitch can't begin with #")
+}
+
 test "a drawn pattern is read back note for note" (seed: u64) {
   var rng = random.new(seed)
   psalm = drawn.psalm_from(edit rng)
