@@ -64,6 +64,72 @@ test "a flagged line is printed as it was typed, and the rest is still pointed" 
   })
 }
 
+test "a mark at the end of a word is flagged, and doesn't jump to the next" with scenarios {
+  verses = """
+    1 The Lord^—is good * therefore can I lack ^nothing.
+    2 O loving^-kindness * therefore can I lack ^nothing.
+    3 The Lord<1>—is good * therefore can I lack ^nothing.
+    """
+  expected = """
+         !! a mark has to come just before its syllable
+    A 1  The Lord^—is good *
+           c             | b c    ^a   g
+           therefore can | I lack noth-ing.
+
+         !! a mark has to come just before its syllable
+    B 2  O loving^-kindness *
+           c             | b c    ^a   g
+           therefore can | I lack noth-ing.
+
+         !! a mark has to come just before its syllable
+    A 3  The Lord<1>—is good *
+           c             | b c    ^a   g
+           therefore can | I lack noth-ing.
+    """
+  stderr = """
+    point: verses:1: first half: a mark has to come just before its syllable
+    point: verses:2: first half: a mark has to come just before its syllable
+    point: verses:3: first half: a mark has to come just before its syllable
+
+    """
+  with_verses(verses, () => {
+    expect run_command(arguments) == CommandResult { exit_code: 1, stdout: expected + key, stderr }
+  })
+}
+
+test "a mark may open a word or come before its apostrophe, and a bar may end one" with scenarios {
+  verses = """
+    1 The Lord|—is good * therefore can I lack ^nothing.
+    2 O loving-^kindness * therefore can I lack ^nothing.
+    3 The Lord is ^"good" * therefore can I lack ^nothing.
+    4 For my Name^'s sake * therefore can I lack ^nothing.
+    """
+  expected = """
+         c        | ^d c
+    A 1  The Lord—| is good *
+           c             | b c    ^a   g
+           therefore can | I lack noth-ing.
+
+         c        | ^d   c
+    B 2  O loving-| kind-ness *
+           c             | b c    ^a   g
+           therefore can | I lack noth-ing.
+
+         c           | ^d~c
+    A 3  The Lord is | "good" *
+           c             | b c    ^a   g
+           therefore can | I lack noth-ing.
+
+         c      | ^d     c
+    B 4  For my | Name's sake *
+           c             | b c    ^a   g
+           therefore can | I lack noth-ing.
+    """
+  with_verses(verses, () => {
+    expect run_command(arguments) == CommandResult { stdout: expected + key }
+  })
+}
+
 test "a long line wraps between words, and keeps its ending whole" with scenarios {
   expected = """
        c
