@@ -36,7 +36,11 @@ const vocabulary: List<Text> = [
 const openings: List<Text> = ["", "", "", "", "“", "(", "'"]
 const closings: List<Text> = ["", "", "", "", ",", ";", "!”", " !", " -"]
 const gaps: List<Text> = [" ", " ", " ", " ", " ", "-", "—", " — "]
-const mistakes: List<Text> = ["unlisted", "^", "<0>O", "<1><2>O", "L<2>ord", "O-/"]
+
+const mistakes: List<Text> = [
+  "unlisted", "^", "<0>O", "<1><2>O", "L<2>ord", "O-/", "O^—O", "O/-O", "O<1>,O",
+]
+
 const numbers: List<Text> = ["", "", "4", "12.", "4b", "119:105"]
 const headings: List<Text> = ["Psalm 23", "119:1-8", "A 1 * ^B | <2>", "#2"]
 

@@ -107,6 +107,24 @@ spec fn needs_letter(typed: [Text], at: Int) -> Bool {
   is_after(typed, :stress, at) or is_after(typed, :slash, at) or is_after(typed, :placement, at)
 }
 
+// Says that the last thing before `at`, apart from marks, is a letter.
+spec fn follows_letter(typed: [Text], at: Int) -> Bool {
+  at > 0 and match role_at(typed, at - 1) {
+    :letter => true
+    :space | :punctuation => false
+    else => follows_letter(typed, at - 1)
+  }
+}
+
+// Says that `at` is reached by a mark, other than a |, that was typed straight after a letter.
+spec fn is_after_trailing_mark(typed: [Text], at: Int) -> Bool {
+  any mark in 0..at {
+    role_at(typed, mark) is :stress | :slash | :placement
+      and follows_letter(typed, mark)
+      and reaches(typed, mark, at)
+  }
+}
+
 spec fn is_mistake(typed: [Text], at: Int) -> Bool {
   match role_at(typed, at) {
     :space => needs_letter(typed, at)

@@ -43,6 +43,13 @@ pub fn parse(half_line: Str) -> MarkedText {
   claim if succeeds { is_reading(given, given.size, result.glyphs, result.marks) }
   claim if succeeds { words.spelling(result.glyphs) == sung_text(given) }
 
+  // No word gets a mark that was typed at the end of another, unless it's a |.
+  claim if succeeds {
+    every word in words.find_words(result.glyphs) {
+      not is_after_trailing_mark(given, sung(given, given.size)[word.from])
+    }
+  }
+
   typed = words.glyphs_of(half_line)
   var glyphs = List<Text>(), marks = List<GlyphMarks>(), at = 0
   var pending = GlyphMarks {}, has_placement = false
