@@ -1,7 +1,7 @@
 # Notes
 
 ## Open questions about the spec
-- **Should a mark before a dash be flagged?** `Lord^ is` is flagged, but `Lord^—is` stresses "is" with no warning, since a mark goes to the next letter.
+- **Should a mark between two punctuation marks be flagged?** Only one straight after a letter counts as being at the end of a word. So `sons'^—is` and `Lord,^—is` stress "is" with no warning, just as `is—^"good"` stresses "good". Flagging the first would need a rule for telling a word's last apostrophe from an opening quote.
 - **Should `--unlisted` say when it passes over a half-line?** It's silent about one whose marks can't be read, so an empty answer doesn't always mean that the list is complete. A normal run flags that half-line.
 
 ## Rules that must always hold
@@ -11,6 +11,7 @@
 4. A half-line that can't fit is flagged, and one that can fit isn't.
 5. The copy has all my words, in order, and no others, even where a line is flagged.
 6. The two groups take turns, verse by verse.
+7. A mark that I typed at the end of one word never stresses, divides or places a syllable of another, unless it's a `|`.
 
 ## Other rules
 - A placement overrules the stress marks and the program's own choice. One that can't be sung flags its half-line, and is never moved or ignored.
@@ -23,6 +24,7 @@
 - Neither a heading nor a verse's number changes whose turn it is, so a file's second psalm may begin with B.
 - A verse's first word is its number, and isn't sung, if it looks like 4, 4., 4b, 23:4 or 1000. Other digits, and `&`, are words that the list must have.
 - A half-line is flagged if a mark has no syllable after it, if `^`, `/` or `<2>` is followed by a space, if a syllable has two placements or one in its middle, or if a `|` comes after another placement.
+- A half-line is flagged if `^`, `/` or `<2>` comes straight after the last letter of a word, with at most other marks between, whatever follows. A mark may come after the punctuation between two words, as in `Lord—^is`, or before an apostrophe inside a word, as in `Name^'s`.
 - A `^` may stand anywhere in its syllable, before a letter.
 - In the list, accents count, but not the kind of apostrophe, or one at a word's edge. The kinds are ``' ’ ‘ ʼ ´ ` ′``. A word that's divided two ways makes the list unusable.
 - A word that's listed with a hyphen inside an Indic conjunct isn't found.

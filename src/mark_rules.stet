@@ -128,6 +128,7 @@ spec fn is_after_trailing_mark(typed: [Text], at: Int) -> Bool {
 spec fn is_mistake(typed: [Text], at: Int) -> Bool {
   match role_at(typed, at) {
     :space => needs_letter(typed, at)
+    :punctuation => is_after_trailing_mark(typed, at) and not words.is_apostrophe(typed[at])
     :bar => any earlier in 0..at { is_placement(typed, earlier) }
     :placement => placement_at(typed, at) is none or is_after_placement(typed, at)
     else => false

@@ -37,6 +37,10 @@ fn place(edit marks: Marks, placement: Placement) {
   marks.placement = placement
 }
 
+fn ends_with_letter(glyphs: [Text]) -> Bool {
+  glyphs.last() is some(last) and words.is_letter(last)
+}
+
 pub fn parse(half_line: Str) -> MarkedText {
   spec given = words.glyphs_of(half_line)
   claim succeeds == is_well_marked(given)
@@ -57,17 +61,24 @@ pub fn parse(half_line: Str) -> MarkedText {
   // Only a | may stand apart from its word. "Lord^ is" could well mean a stress on "Lord".
   var is_awaiting_letter = false
 
+  // A mark straight after a letter needs more of the same word, as in "con^vert" or "Name^'s".
+  var has_trailing_mark = false
+
   while at < typed.size {
     invariant 0 <= at <= typed.size and not is_bracketed(typed, at)
     invariant is_reading(typed, at, glyphs, marks)
     invariant only_letters_are_marked(glyphs, marks)
     invariant are_marks_before(typed, at, pending)
     invariant is_awaiting_letter == needs_letter(typed, at)
+    invariant has_trailing_mark == is_after_trailing_mark(typed, at)
+    invariant follows_letter(typed, at) == ends_with_letter(glyphs)
     invariant has_placement == any earlier in 0..at { is_placement(typed, earlier) }
     invariant every earlier in 0..at { not is_mistake(typed, earlier) }
 
+    spec start = at
     glyph = typed[at]
     at += 1
+    if glyph is "^" | "/" | "<" and ends_with_letter(glyphs) { has_trailing_mark = true }
     match glyph {
       "^" => {
         pending.syllable.is_stressed = true
@@ -78,6 +89,7 @@ pub fn parse(half_line: Str) -> MarkedText {
         is_awaiting_letter = true
       }
       "|" => {
+        prove is_mistake(typed, at - 1) == has_placement
         if has_placement { fail Problem.late_bar }
         place(edit pending.syllable, Placement { first: 1, last: 1 })
         has_placement = true
@@ -97,15 +109,21 @@ pub fn parse(half_line: Str) -> MarkedText {
         glyphs.push(glyph)
         marks.push(replace(edit pending, GlyphMarks {}))
         is_awaiting_letter = false
+        has_trailing_mark = false
       }
+      _ if has_trailing_mark and not words.is_apostrophe(glyph) => fail Problem.stray_mark
       else => {
         glyphs.push(glyph)
         marks.push(GlyphMarks {})
       }
     }
+
+    prove not is_mistake(typed, start)
   }
 
   if pending != GlyphMarks {} { fail Problem.stray_mark }
   prove glyphs == sung(typed, typed.size).map(source => typed.get(source) else "")
+  proof trailing_marks_stay(typed, typed.size, glyphs)
+  proof words.words_begin_afresh(glyphs, words.find_words(glyphs))
   MarkedText { glyphs, marks }
 }

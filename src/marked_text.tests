@@ -26,6 +26,23 @@ test "a mark with no syllable is refused" {
   expect parse(each("Lord^ is", "Lord ^", "a / b", "<2> b", "Lord |", "Lord ^;")) fails :stray_mark
 }
 
+test "a mark at the end of a word is refused, whatever follows" {
+  marks = each("^", "/", "<1>", "|^", "^|", "<1-2>/^")
+  expect parse(
+    "Lord{marks}{each("—is", ",is", "-^is", "'—is", "' is", "'", "—<0>is")}"
+  ) fails :stray_mark
+}
+
+test "a mark may come after the punctuation between two words, and a bar before it" {
+  expect described("Lord—^is—^\"good\"") == "Lord—i[stress]s—\"g[stress]ood\""
+  expect described("Lord|—^is") == "Lord—i[stress][1 to 1]s"
+}
+
+test "a mark may come before an apostrophe inside a word" {
+  apostrophe = each("'", "’", "ʼ", "''")
+  expect described("Name^{apostrophe}s—sake") == "Name{apostrophe}s[stress]—sake"
+}
+
 test "a placement names notes of the ending, in order" {
   inside = each("", "0", "3-2", "2-", "-2", "x", "1-2-3", "99999999999999999999")
   expect parse("<{inside}>Lord") fails :bad_placement

@@ -60,6 +60,18 @@ pub spec fn are_words(glyphs: [Text], words: [Word], end: Int) -> Bool {
     }
 }
 
+// Says that a letter at `at` would be in the same word as an earlier one.
+pub spec fn continues_word(glyphs: [Text], at: Int) -> Bool {
+  at <= glyphs.size and any letter in 0..at {
+    is_letter(glyphs[letter]) and every gap in letter + 1..at { is_apostrophe(glyphs[gap]) }
+  }
+}
+
+pub proof fn words_begin_afresh(glyphs: [Text], words: [Word]) {
+  require are_words(glyphs, words, glyphs.size)
+  claim every word in words { not continues_word(glyphs, word.from) }
+}
+
 pub fn find_words(glyphs: [Text]) -> List<Word> {
   claim are_words(glyphs, result, glyphs.size)
 
