@@ -260,6 +260,37 @@ test "--unlisted prints just the missing words, whatever else flags their lines"
   })
 }
 
+test "--unlisted says when it passes over a half-line, and lists the rest" with scenarios {
+  verses = """
+    1 The Lord is ^good * therefore can I lack ^nothing.
+    2 The Lord^ is zork * therefore can I blah ^nothing.
+    """
+  stderr = "point: verses:2: first half: a mark has to come just before its syllable\n"
+  with_verses(verses, () => {
+    expect run_command("{arguments} --unlisted")
+      == CommandResult { exit_code: 1, stdout: "blah\n", stderr }
+  })
+}
+
+test "--unlisted says what's wrong with the marks of a verse that has no *" with scenarios {
+  verses = """
+    # Psalm
+    1 The Lord is ^good * therefore can I lack ^nothing.
+    2 The Lord | is zork therefore | can I lack ^nothing.
+    """
+  stderr = "point: verses:3: a half-line can have one |, before any other placement\n"
+  with_verses(verses, () => {
+    expect run_command("{arguments} --unlisted") == CommandResult { exit_code: 1, stderr }
+  })
+}
+
+test "--unlisted exits with 0 if it passes over nothing, whatever is flagged" with scenarios {
+  verses = "1 The Lord is good * I lack\n2 The Lord is zork therefore can I blah ^nothing."
+  with_verses(verses, () => {
+    expect run_command("{arguments} --unlisted") == CommandResult { stdout: "zork\nblah\n" }
+  })
+}
+
 fn refused(message: Str) -> CommandResult {
   CommandResult { exit_code: 2, stderr: "point: {message}\n" }
 }
