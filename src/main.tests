@@ -291,6 +291,40 @@ test "--unlisted exits with 0 if it passes over nothing, whatever is flagged" wi
   })
 }
 
+test "--unlisted either lists a drawn half-line's missing word, or says why it can't" (seed: u64)
+    with scenarios {
+  readable: List<Text> = ["", "^soul,", "sh<1>epherd", "<9>Lord", "Name^'s", "Lord|—is"]
+  unreadable: List<(Text, Text)> = [
+    ("Lord^ is", "a mark has to come just before its syllable"),
+    ("Lord/—is", "a mark has to come just before its syllable"),
+    ("<0>Lord", "write a placement like <2> or <2-3>, counting the ending's notes from 1"),
+    ("| O | Lord", "a half-line can have one |, before any other placement"),
+    ("<1><2>Lord", "a syllable has two placements"),
+  ]
+  var rng = random.new(seed), verses = "# Psalm", expected = CommandResult {}
+  for line in 2..=2 + rng.below(4) {
+    var halves = List<Text>()
+    size = 1 + rng.below(3)
+    for at in 0..size {
+      word = if rng.below(2) == 0 { Text("my") } else { "new{line}x{at}" }
+      if rng.below(4) == 0 {
+        (typed, reason) = unreadable[rng.below(unreadable.size)]
+        half = if size != 2 { "" } else if at == 0 { "first half: " } else { "second half: " }
+        halves.push("{word} {typed}")
+        expected.stderr.add("point: verses:{line}: {half}{reason}\n")
+        expected.exit_code = 1
+      } else {
+        halves.push("{word} {readable[rng.below(readable.size)]}")
+        if word != "my" { expected.stdout.add("{word}\n") }
+      }
+    }
+
+    verses.add("\n{halves.join(" * ")}")
+  }
+
+  with_verses(verses, () => { expect run_command("{arguments} --unlisted") == expected })
+}
+
 fn refused(message: Str) -> CommandResult {
   CommandResult { exit_code: 2, stderr: "point: {message}\n" }
 }
