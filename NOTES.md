@@ -2,7 +2,6 @@
 
 ## Open questions about the spec
 - **Should a mark between two punctuation marks be flagged?** Only one straight after a letter counts as being at the end of a word. So `sons'^—is` and `Lord,^—is` stress "is" with no warning, just as `is—^"good"` stresses "good". Flagging the first would need a rule for telling a word's last apostrophe from an opening quote.
-- **Should `--unlisted` say when it passes over a half-line?** It's silent about one whose marks can't be read, so an empty answer doesn't always mean that the list is complete. A normal run flags that half-line.
 
 ## Rules that must always hold
 1. Every syllable is sung once, and in order. The melody never runs backward, and loses no note that it needs.
@@ -12,6 +11,7 @@
 5. The copy has all my words, in order, and no others, even where a line is flagged.
 6. The two groups take turns, verse by verse.
 7. A mark that I typed at the end of one word never stresses, divides or places a syllable of another, unless it's a `|`.
+8. If `--unlisted` prints nothing and exits with 0, the list has every word that the verses need.
 
 ## Other rules
 - A placement overrules the stress marks and the program's own choice. One that can't be sung flags its half-line, and is never moved or ignored.
@@ -28,7 +28,7 @@
 - A `^` may stand anywhere in its syllable, before a letter.
 - In the list, accents count, but not the kind of apostrophe, or one at a word's edge. The kinds are ``' ’ ‘ ʼ ´ ` ′``. A word that's divided two ways makes the list unusable.
 - A word that's listed with a hyphen inside an Indic conjunct isn't found.
-- `--unlisted` exits with 0, and passes over a half-line whose marks can't be read. No other flag hides a word from it.
+- `--unlisted` passes over a half-line only if its marks can't be read, and reports each one in order. In a verse without exactly one `*`, it takes each stretch between them, or the whole verse, for a half-line. No other flag hides a word from it, or is reported by it.
 - Each flag is repeated on standard error, with its line number.
 - A file of no verses is refused, and so is any file with a control character or a text direction mark.
 - A line ends with LF or CR LF. A file is refused if any other kind of line break has text on both sides of it in a line. Runs of spaces and tabs become one space.

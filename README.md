@@ -16,7 +16,7 @@ The copy needs a fixed-width font, and begins like this:
            therefore can | I lack noth-ing.
 
 - `--width N` wraps the verses at N columns, in place of 80.
-- `--unlisted` prints just the words that the syllable list lacks, for you to hyphenate and add.
+- `--unlisted` prints just the words that the syllable list lacks, for you to hyphenate and add. It passes over a half-line whose marks can't be read, says where and why on standard error, and then exits with 1. Otherwise it exits with 0, however many words it prints.
 
 A half-line that can't fit is printed as you typed it, under `!!` and the reason. The exit code is then 1. It's 2 if a file or an option can't be used, and 3 if the copy couldn't be written.
 

@@ -1,13 +1,13 @@
 // point VERSES --syllables FILE --pattern FILE
 //
-// Prints the choir's copy. It exits with 1 if a line is flagged, with 2 if an option or a file
-// can't be used, and with 3 if the output couldn't be written.
+// Prints the choir's copy. It exits with 1 if a line is flagged or --unlisted passes over one, with
+// 2 if an option or a file can't be used, and with 3 if the output couldn't be written.
 import cli
 import io
 import system
 import ./input { Line, Mistake }
 import ./pattern
-import ./psalm { Entry }
+import ./psalm { Flag }
 import ./sheet
 import ./syllable_list
 
@@ -51,28 +51,11 @@ fn print(text: Str) {
   }
 }
 
-// Repeats each flag on standard error, where it's seen even if the copy goes to a file. Returns
-// true if there was any.
-fn report_flags(file: cli.File, entries: [Entry]) -> Bool {
-  var has_flag = false
-  for entry in entries {
-    :verse(verse) = entry else continue
-    for at, part in verse.parts {
-      :flagged(_, problem) = part else continue
-      half = if verse.parts.size == 1 {
-        ""
-      } else if at == 0 {
-        "first half: "
-      } else {
-        "second half: "
-      }
-
-      print_error(locate(file, verse.line_number, half + problem.message()))
-      has_flag = true
-    }
-  }
-
-  has_flag
+// Writes each flag on standard error, where it's seen even if the output goes to a file. Returns
+// the exit code.
+fn report(file: cli.File, flags: [Flag]) -> u8 {
+  for flag in flags { print_error(locate(file, flag.line_number, flag.message)) }
+  if flags.is_empty() { 0 } else { 1 }
 }
 
 fn run(options: Options) -> u8 {
@@ -87,12 +70,13 @@ fn run(options: Options) -> u8 {
   })
 
   if options.unlisted {
-    print(psalm.unlisted_words(entries, list).map(word => "{word}\n").join(""))
-    return 0
+    (unlisted, passed_over) = psalm.unlisted_words(entries, list)
+    print(unlisted.map(word => "{word}\n").join(""))
+    return report(options.verses, passed_over)
   }
 
   print(sheet.render(entries, options.width))
-  if report_flags(options.verses, entries) { 1 } else { 0 }
+  report(options.verses, psalm.flags(entries))
 }
 
 fn main() -> u8 {

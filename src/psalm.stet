@@ -4,6 +4,7 @@ import ./input { Line }
 import ./marked_text
 import ./pattern { Pattern }
 import ./pointing { Part }
+import ./problems { Problem }
 import ./syllable_list { SyllableList }
 import ./syllables
 import ./words
@@ -103,17 +104,42 @@ pub fn point(lines: [Line], chant: Pattern, list: SyllableList) -> List<Entry> {
   entries
 }
 
-// Returns each word that the list lacks, as it was first spelled. A flag gives only the first
-// problem that was found, so this looks at the text of every flagged part.
-pub fn unlisted_words(entries: [Entry], list: SyllableList) -> List<Text> {
-  var seen = Set<List<Text>>(), unlisted = List<Text>()
+// A problem with a half-line, worded for standard error.
+pub data Flag { line_number: Int, message: Text }
+
+fn Verse.flag(self, part: Size, problem: Problem) -> Flag {
+  half = if @parts.size == 1 { "" } else if part == 0 { "first half: " } else { "second half: " }
+  Flag { line_number: @line_number, message: half + problem.message() }
+}
+
+pub fn flags(entries: [Entry]) -> List<Flag> {
+  var found = List<Flag>()
   for entry in entries {
     :verse(verse) = entry else continue
-    for part in verse.parts {
+    for at, part in verse.parts {
+      if part is :flagged(_, problem) { found.push(verse.flag(at, problem)) }
+    }
+  }
+
+  found
+}
+
+// Returns each word that the list lacks, as it was first spelled, and a flag for each half-line
+// that was passed over. A part has only the first problem that was found, so this looks at the text
+// of every flagged part.
+pub fn unlisted_words(entries: [Entry], list: SyllableList) -> (List<Text>, List<Flag>) {
+  var seen = Set<List<Text>>(), unlisted = List<Text>(), passed_over = List<Flag>()
+  for entry in entries {
+    :verse(verse) = entry else continue
+    for at, part in verse.parts {
       :flagged(typed, _) = part else continue
       for half in typed.split('*') {
         // If its marks can't be read, there's no telling what its words are.
-        marked = marked_text.parse(half) catch _ { continue }
+        marked = marked_text.parse(half) catch problem {
+          passed_over.push(verse.flag(at, problem))
+          continue
+        }
+
         for word in syllables.unlisted_words(marked, list) {
           if seen.add(words.key_of(words.glyphs_of(word))) { unlisted.push(word) }
         }
@@ -121,5 +147,5 @@ pub fn unlisted_words(entries: [Entry], list: SyllableList) -> List<Text> {
     }
   }
 
-  unlisted
+  (unlisted, passed_over)
 }

@@ -17,3 +17,12 @@ seq 25000 | sed 's/$/ The ^Lord is my ^shepherd; * I ^shall not ^want./' > verse
 "$PROGRAM" verses -s list -p tone > out
 [ "$(grep -o Lord out | wc -l)" -eq 50000 ]
 grep -qF '| shep-herd, *' out
+
+# --unlisted reports every half-line that it passes over, and lists the words of the rest.
+seq 25000 | sed 's/.*/& The Lord^—is my ^shepherd; * I ^shall not ^want&./' > verses
+code=0
+"$PROGRAM" verses -s list -p tone --unlisted > out 2> err || code=$?
+[ "$code" = 1 ]
+seq 25000 | sed 's/^/want/' | cmp - out
+seq 25000 | sed 's/.*/point: verses:&: first half: a mark has to come just before its syllable/' |
+  cmp - err
