@@ -80,11 +80,14 @@ The proofs begin once the three files have been read into lines, a word list and
 - A half-line is flagged only if its marks break a rule in NOTES.md, a `<…>` doesn't name notes, it has no words, a word with no slash isn't found in the list, or no assignment of its syllables to notes keeps the rules of the fit.
 - A flagged half-line keeps the text that it was given.
 
+**`--unlisted`**
+- If it finds no word to print and no half-line to pass over, then every half-line's marks can be read, and each of its words has a slash or is found in the list.
+
 ## What's only tested
 - Reading the three files, looking a word up in the list, and recognizing a heading or a verse's number. The proofs also take on trust where each character ends, with its accents, and which characters count as letters and apostrophes.
 - Which fit is chosen when there are several. It's compared with a model that tries them all.
 - Printing the copy. A test draws psalms, melodies and widths at random, and proofreads the result. Every word, digit, hyphen, verse number, heading and group letter has to be there in order, with nothing else. Each syllable's notes have to begin in its column, and a row may be too wide only if it can't be split.
-- The reasons given for flags, `--unlisted` and the exit codes.
+- The reasons given for flags, which words and half-lines `--unlisted` prints, and the exit codes.
 
 ## What's checked as it runs
 - That a melody has one reciting note, an ending that begins with a plain or accented note, and no pitch that begins with `#`. A pattern that doesn't is refused.

@@ -16,6 +16,10 @@ spec fn cuts_in(marked: MarkedText, word: Word, list: SyllableList) -> List<Int>
   breaks.map(offset => word.from + offset)
 }
 
+pub spec fn has_every_word(marked: MarkedText, list: SyllableList) -> Bool {
+  every word in words.find_words(marked.glyphs) { cuts_in(marked, word, list) is not none }
+}
+
 // Where the text of word `at` begins, with any punctuation that opens it.
 spec fn edge(glyphs: [Text], found: [Word], at: Int) -> Int {
   if at <= 0 { return 0 }

@@ -124,16 +124,56 @@ pub fn flags(entries: [Entry]) -> List<Flag> {
   found
 }
 
+// Says that a half-line's marks can be read, and that each of its words is listed or has a slash.
+spec fn is_covered(half: Str, list: SyllableList) -> Bool {
+  marked = marked_text.parse(half) catch _ { return false }
+  syllables.has_every_word(marked, list)
+}
+
+// A pointed part was divided, so it can't have an unlisted word.
+spec fn is_part_covered(part: Part, list: SyllableList) -> Bool {
+  :flagged(typed, _) = part else return true
+  every half in typed.split('*').list() { is_covered(half, list) }
+}
+
+spec fn are_covered(entries: [Entry], list: SyllableList) -> Bool {
+  every entry in entries {
+    if entry is :verse(verse) {
+      every part in verse.parts { is_part_covered(part, list) }
+    }
+  }
+}
+
 // Returns each word that the list lacks, as it was first spelled, and a flag for each half-line
 // that was passed over. A part has only the first problem that was found, so this looks at the text
 // of every flagged part.
 pub fn unlisted_words(entries: [Entry], list: SyllableList) -> (List<Text>, List<Flag>) {
+  claim if result.0.is_empty() and result.1.is_empty() { are_covered(entries, list) }
+
   var seen = Set<List<Text>>(), unlisted = List<Text>(), passed_over = List<Flag>()
-  for entry in entries {
+  for index, entry in entries {
+    invariant if unlisted.is_empty() and passed_over.is_empty() {
+      seen.is_empty() and are_covered(entries[..index], list)
+    }
+
     :verse(verse) = entry else continue
     for at, part in verse.parts {
+      invariant if unlisted.is_empty() and passed_over.is_empty() {
+        seen.is_empty()
+          and are_covered(entries[..index], list)
+          and every done in 0..at { is_part_covered(verse.parts[done], list) }
+      }
+
       :flagged(typed, _) = part else continue
-      for half in typed.split('*') {
+      spec was_empty = unlisted.is_empty() and passed_over.is_empty()
+      halves = typed.split('*').list()
+      for count, half in halves {
+        invariant if unlisted.is_empty() and passed_over.is_empty() {
+          was_empty
+            and seen.is_empty()
+            and every done in 0..count { is_covered(halves[done], list) }
+        }
+
         // If its marks can't be read, there's no telling what its words are.
         marked = marked_text.parse(half) catch problem {
           passed_over.push(verse.flag(at, problem))

@@ -70,6 +70,8 @@ fn syllable_in(marked: MarkedText, from: Size, to: Size, ends_word: Bool) -> Syl
 
 // Returns the words that have no / and aren't in the list.
 pub fn unlisted_words(marked: MarkedText, list: SyllableList) -> List<Text> {
+  claim result.is_empty() == has_every_word(marked, list)
+
   words.find_words(marked.glyphs)
     .filter(word => breaks_in(marked, word, list) is none)
     .map(word => marked.glyphs[word.from..word.to].join(""))
