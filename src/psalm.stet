@@ -152,6 +152,7 @@ pub fn unlisted_words(entries: [Entry], list: SyllableList) -> (List<Text>, List
 
   var seen = Set<List<Text>>(), unlisted = List<Text>(), passed_over = List<Flag>()
   for index, entry in entries {
+    // Until there's something to report, the list covers all that has been looked at.
     invariant if unlisted.is_empty() and passed_over.is_empty() {
       seen.is_empty() and are_covered(entries[..index], list)
     }

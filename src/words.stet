@@ -77,6 +77,7 @@ pub fn find_words(glyphs: [Text]) -> List<Word> {
 
   var words = List<Word>()
   for at, glyph in glyphs {
+    // The last word may still grow, but it's whole as far as `at`.
     invariant are_words(glyphs, words, at)
 
     if not is_letter(glyph) { continue }
