@@ -36,9 +36,9 @@ All are UTF-8 text, with ordinary line endings (LF or CR LF).
 | `<3>Lord` | This syllable takes the ending's third note. Every note after the pattern's `\|` counts, even a spare one. |
 | `<1-2>Lord` | This syllable takes those notes, apart from any spare ones between them. |
 
-A mark goes before its syllable, as in `loving-^kindness`. Any but a `|` flags its half-line if it comes straight after a word's last letter, as in `loving^-kindness`.
-
 The last three are the editor's placements. A placed syllable needs no stress to take an accented note, and two neighbors placed on one note share it. So placements can rescue a line that's too short or too long for the ending, such as `<1-2>my ^soul`.
+
+A mark goes before its syllable, as in `loving-^kindness`. Any but a `|` flags its half-line if it comes straight after a word's last letter, as in `loving^-kindness`.
 
 **The syllable list** has every word of the verses, in any case, with any number on a line: `shep-herd Lord con-vert`. List the parts of a compound such as loving-kindness separately. A word that's listed with a hyphen inside an Indic conjunct, such as `धर्-म`, isn't found, so list it as `ध-र्म`, or divide it with a slash in the verse. In this file and the pattern, a line that begins with `#` is a comment.
 
