@@ -149,6 +149,74 @@ test "a long line wraps between words, and keeps its ending whole" with scenario
   })
 }
 
+const flex_tone = "flex: c | ^c (a) ~a\n{tone}"
+
+test "a † splits the first half, and each stretch is pointed or flagged alone" with scenarios {
+  verses = """
+    1 The Lord is my | shepherd†I shall not | want * I ^shall not ^want.
+    2 The Lord is good † my ^shepherd * I ^shall not ^want.
+    3 † my ^God * I ^shall not ^want.
+    """
+  expected = """
+         c              | ^c   a
+    A 1  The Lord is my | shep-herd †
+         c           | ^d~c
+         I shall not | want *
+           c | b     c   ^a~g
+           I | shall not want.
+
+         !! no marked stress falls where an accented note needs one
+    B 2  The Lord is good †
+         c  | ^d   c
+         my | shep-herd *
+           c | b     c   ^a~g
+           I | shall not want.
+
+         !! there are no words to sing
+    A 3  †
+         !! not in the syllable list: God
+         my ^God *
+           c | b     c   ^a~g
+           I | shall not want.
+    """
+  stderr = """
+    point: verses:2: flex: no marked stress falls where an accented note needs one
+    point: verses:3: flex: there are no words to sing
+    point: verses:3: first half: not in the syllable list: God
+
+    """
+  with_verses(verses, () => {
+    write_file("tone", flex_tone)
+    expect run_command(arguments) == CommandResult { exit_code: 1, stdout: expected + key, stderr }
+  })
+}
+
+test "a half with a † too many is flagged whole, unless there's no flex" with scenarios {
+  expected = """
+       !! a verse can have one †, before its *
+    A  O ^Lord†my ^soul † my ^shepherd *
+         !! a verse can have one †, before its *
+         I † ^shall not ^want.
+    """
+  stderr = """
+    point: verses:1: first half: a verse can have one †, before its *
+    point: verses:1: second half: a verse can have one †, before its *
+
+    """
+  as_punctuation = """
+       c                   | ^d   c
+    A  O Lord†my soul † my | shep-herd *
+         c   | b     c   ^a~g
+         I † | shall not want.
+    """
+  with_verses("O ^Lord†my ^soul † my ^shepherd * I † ^shall not ^want.", () => {
+    expect run_command(arguments) == CommandResult { stdout: as_punctuation + key }
+
+    write_file("tone", flex_tone)
+    expect run_command(arguments) == CommandResult { exit_code: 1, stdout: expected + key, stderr }
+  })
+}
+
 test "a drawn psalm gets a true copy, and each of its flags is reported" (seed: u64)
     with scenarios {
   var rng = random.new(seed)
@@ -334,7 +402,7 @@ test "a file that can't be used is named, and no copy is printed" with scenarios
     expect run_command(arguments) == refused("verses: there are no verses")
     expect run_command("gone -s list -p tone") == refused("gone: no such file or folder")
     expect run_command("verses -s list -p list")
-      == refused("list:1: expected \"first:\" or \"second:\"")
+      == refused("list:1: expected \"first:\" or \"second:\", or an optional \"flex:\"")
 
     write_file("list", "bless-ed\nblessed")
     expect run_command(arguments) == refused("list:2: \"blessed\" is divided another way on line 1")

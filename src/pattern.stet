@@ -1,5 +1,6 @@
-// A chant's pattern, which has a melody for each half of a verse:
+// A chant's pattern, which has a melody for each half of a verse, and may have one for the flex:
 //
+//     flex:   c | ^c (a) ~a
 //     first:  c | ^d (c) ~c
 //     second: c | b c ^a (g) ~g
 import ./input { Line, Mistake }
@@ -18,7 +19,7 @@ pub data Note { pitch: Text, kind: NoteKind }
 // Note 0 is the reciting note, and the notes of the ending count from 1.
 pub type Melody = List<Note> where is_melody(it)
 
-pub data Pattern { first: Melody, second: Melody }
+pub data Pattern { flex: Melody? = none, first: Melody, second: Melody }
 
 // The ending's first note is never optional, so that there's always a place to leave the reciting
 // note.
@@ -45,16 +46,16 @@ fn parse_note(word: Str) -> Note? {
   if note.pitch.is_empty() or note.pitch.find_in(signs) is not none { none } else { note }
 }
 
-fn parse_melody(line: Line, text: Str) -> Melody {
+fn parse_melody(line: Line) -> Melody {
   // Dropping the rest of the line would be a guess, since "f #" may be a mistyped sharp.
-  if text.replace("|", " ").words().any(word => word.trim_chars(signs).starts_with("#")) {
+  if line.text.replace("|", " ").words().any(word => word.trim_chars(signs).starts_with("#")) {
     fail line.mistake(
       "a pitch can't begin with #: a comment needs a line of its own, and a sharp goes after its note"
     )
   }
 
-  (before, some(ending)) =
-    text.cut('|') else fail line.mistake("expected a | between the reciting note and the ending")
+  (before, some(ending)) = line.text.cut('|')
+    else fail line.mistake("expected a | between the reciting note and the ending")
 
   reciting = before.trim()
   if reciting.has(' ') or parse_note(reciting)?.kind != :plain {
@@ -71,23 +72,43 @@ fn parse_melody(line: Line, text: Str) -> Melody {
   Melody.of(notes) else fail line.mistake("the ending has to begin with a plain or accented note")
 }
 
-fn find_melody(lines: [Line], half: Str) -> Melody {
-  label = "{half}:"
+// Returns the line that begins with `label`, without it. `repeated` is the message for a second
+// one.
+fn find_line(lines: [Line], label: Str, repeated: Str) -> Line? {
   match lines.filter(line => line.text.starts_with(label)) {
-    [line] => parse_melody(line, line.text.trim_prefix(label))
-    [] => fail Mistake { line_number: none, message: "no line begins with \"{label}\"" }
-    [_, again, ..] => fail again.mistake("the {half} half already has a melody")
+    [] => none
+    [line] => Line { ..line, text: line.text.trim_prefix(label) }
+    [_, again, ..] => fail again.mistake(repeated)
   }
 }
 
+fn find_melody(lines: [Line], half: Str) -> Melody {
+  label = "{half}:"
+  line = find_line(lines, label, "the {half} half already has a melody")
+    else fail Mistake { line_number: none, message: "no line begins with \"{label}\"" }
+  parse_melody(line)
+}
+
+fn find_flex(lines: [Line], first: Melody) -> Melody? {
+  line = try find_line(lines, "flex:", "the flex already has a melody")
+  flex = parse_melody(line)
+  if flex[0] != first[0] {
+    fail line.mistake("the flex has to have the first half's reciting note, {first[0].pitch}")
+  }
+
+  flex
+}
+
+const labels: List<Text> = ["flex:", "first:", "second:"]
+
 pub fn parse(lines: [Line]) -> Pattern {
   for line in lines {
-    if not (line.is_comment()
-        or line.text.starts_with("first:")
-        or line.text.starts_with("second:")) {
-      fail line.mistake("expected \"first:\" or \"second:\"")
+    if not (line.is_comment() or labels.any(label => line.text.starts_with(label))) {
+      fail line.mistake("expected \"first:\" or \"second:\", or an optional \"flex:\"")
     }
   }
 
-  Pattern { first: find_melody(lines, "first"), second: find_melody(lines, "second") }
+  first = find_melody(lines, "first")
+  second = find_melody(lines, "second")
+  Pattern { flex: find_flex(lines, first), first, second }
 }

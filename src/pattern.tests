@@ -20,7 +20,23 @@ test "each half needs exactly one melody" {
   expect refusal("") == "0: no line begins with \"first:\""
   expect refusal("first: c | d") == "0: no line begins with \"second:\""
   expect refusal("first: c | d\nfirst: c | e") == "2: the first half already has a melody"
-  expect refusal("first: c | d\nthird: c | e") == "2: expected \"first:\" or \"second:\""
+  expect refusal("first: c | d\nthird: c | e")
+    == "2: expected \"first:\" or \"second:\", or an optional \"flex:\""
+}
+
+const halves = "first: c | d\nsecond: g | f\n"
+
+test "a flex is optional, and may come anywhere, once" {
+  expect parse_text(halves).flex is none
+  expect parse_text(each("flex: c | ^a\n{halves}", "{halves}flex:c|^a")).flex is some(flex)
+    and flex == [Note { pitch: "c", kind: :reciting }, Note { pitch: "a", kind: :accented }]
+  expect refusal("flex: c | a\n{halves}flex: c | a") == "4: the flex already has a melody"
+}
+
+test "a flex is written like the other melodies, on the first half's reciting note" {
+  expect refusal("{halves}flex: c a") == "3: expected a | between the reciting note and the ending"
+  expect refusal("flex: {each("g", "C", "c#")} | a\n{halves}")
+    == "1: the flex has to have the first half's reciting note, c"
 }
 
 test "a melody needs a reciting note and a bar" {

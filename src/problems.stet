@@ -8,6 +8,7 @@ pub type Problem =
   | no_words
   | unlisted(words: List<Text>)
   | not_two_halves
+  | misplaced_dagger
   | no_such_note(note: Size, last: Size)
   | too_few_syllables(found: Size, needed: Size)
   | no_stress_for_accent
@@ -23,6 +24,7 @@ pub fn Problem.message(self) -> Text {
     :no_words => "there are no words to sing"
     :unlisted(words) => "not in the syllable list: {words.join(" ")}"
     :not_two_halves => "a verse needs exactly one * between its halves"
+    :misplaced_dagger => "a verse can have one †, before its *"
     :no_such_note(note, last) =>
       "a placement names note {note}, but the ending stops at note {last}"
     :too_few_syllables(found, needed) =>

@@ -11,9 +11,26 @@ import ./words
 
 pub type Group = a | b
 
-// `parts` has the verse's two halves, or the whole verse, flagged, if it doesn't have two.
-// `number` is empty if the verse has none.
+// `parts` has the verse's flex, if it has one, and then its two halves. Or else it has the whole
+// verse, flagged, if that doesn't have two. `number` is empty if the verse has none.
 pub data Verse { line_number: Int, number: Text, group: Group, parts: List<Part> }
+
+// What a part is to its verse. `prefix` names it on standard error, and `suffix` follows its words.
+pub table Role | prefix: Str     | suffix: Str {
+  whole        | ""              | ""
+  flex         | "flex: "        | " †"
+  first        | "first half: "  | " *"
+  second       | "second half: " | ""
+}
+
+pub fn Verse.role_of(self, part: Size) -> Role {
+  if @parts.size == 1 { return :whole }
+  match @parts.size - part {
+    1 => :second
+    2 => :first
+    else => :flex
+  }
+}
 
 pub type Entry = heading(Text) | verse(Verse)
 
@@ -39,18 +56,60 @@ pub fn split_number(verse: Str) -> (Str, Str) {
   }
 }
 
+// Says that `parts` has the words before a † on the flex's melody, and the rest on the first.
+spec fn is_first_half_of(parts: [Part], text: Str, chant: Pattern, list: SyllableList) -> Bool {
+  if chant.flex is some(flex) and text.cut_text("†") is (before, some(after)) {
+    if after.contains("†") {
+      parts is [:flagged(whole, :misplaced_dagger)] and whole == text
+    } else {
+      parts.size == 2
+        and parts[0] == pointing.point(before.trim(), flex, list)
+        and parts[1] == pointing.point(after.trim(), chant.first, list)
+    }
+  } else {
+    parts.size == 1 and parts[0] == pointing.point(text, chant.first, list)
+  }
+}
+
+spec fn is_second_half_of(part: Part, text: Str, chant: Pattern, list: SyllableList) -> Bool {
+  if chant.flex is not none and text.contains("†") {
+    part is :flagged(whole, :misplaced_dagger) and whole == text
+  } else {
+    part == pointing.point(text, chant.second, list)
+  }
+}
+
 // Says that each half of the line was pointed from its own text, and to its own melody.
 spec fn is_verse_of(verse: Verse, line: Line, chant: Pattern, list: SyllableList) -> Bool {
   (number, text) = split_number(line.text)
   verse.line_number == line.number
     and verse.number == number
     and if text.cut('*') is (first, some(second)) and not second.has('*') {
-      verse.parts.size == 2
-        and verse.parts[0] == pointing.point(first.trim(), chant.first, list)
-        and verse.parts[1] == pointing.point(second.trim(), chant.second, list)
+      last = verse.parts.size - 1
+      last > 0
+        and is_first_half_of(verse.parts[..last], first.trim(), chant, list)
+        and is_second_half_of(verse.parts[last], second.trim(), chant, list)
     } else {
       verse.parts is [:flagged(whole, :not_two_halves)] and whole == text
     }
+}
+
+fn point_first_half(text: Str, chant: Pattern, list: SyllableList) -> List<Part> {
+  claim is_first_half_of(result, text, chant, list)
+
+  if chant.flex is some(flex) and text.contains("†") {
+    [before, after] = text.split_text("†") else return [:flagged(text, :misplaced_dagger)]
+    [pointing.point(before.trim(), flex, list), pointing.point(after.trim(), chant.first, list)]
+  } else {
+    [pointing.point(text, chant.first, list)]
+  }
+}
+
+fn point_second_half(text: Str, chant: Pattern, list: SyllableList) -> Part {
+  claim is_second_half_of(result, text, chant, list)
+
+  if chant.flex is not none and text.contains("†") { return :flagged(text, :misplaced_dagger) }
+  pointing.point(text, chant.second, list)
 }
 
 fn point_verse(line: Line, group: Group, chant: Pattern, list: SyllableList) -> Verse {
@@ -58,10 +117,11 @@ fn point_verse(line: Line, group: Group, chant: Pattern, list: SyllableList) -> 
 
   (number, text) = split_number(line.text)
   parts: List<Part> = match text.split('*').list() {
-    [first, second] => [
-      pointing.point(first.trim(), chant.first, list),
-      pointing.point(second.trim(), chant.second, list),
-    ]
+    [first, second] => {
+      var halves = point_first_half(first.trim(), chant, list)
+      halves.push(point_second_half(second.trim(), chant, list))
+      halves
+    }
     else => [:flagged(text, :not_two_halves)]
   }
 
@@ -108,8 +168,7 @@ pub fn point(lines: [Line], chant: Pattern, list: SyllableList) -> List<Entry> {
 pub data Flag { line_number: Int, message: Text }
 
 fn Verse.flag(self, part: Size, problem: Problem) -> Flag {
-  half = if @parts.size == 1 { "" } else if part == 0 { "first half: " } else { "second half: " }
-  Flag { line_number: @line_number, message: half + problem.message() }
+  Flag { line_number: @line_number, message: @role_of(part).prefix + problem.message() }
 }
 
 pub fn flags(entries: [Entry]) -> List<Flag> {

@@ -31,7 +31,7 @@ fn wrap(blocks: [Block], width: Int) -> List<Block> {
   rows
 }
 
-// `suffix` is the half-line mark, if one follows this part.
+// `suffix` is the † or the *, if one follows this part.
 fn blocks_of(part: Part, suffix: Str) -> List<Block> {
   var blocks = match part {
     :pointed(half) => underlay.blocks(half)
@@ -46,10 +46,11 @@ fn blocks_of(part: Part, suffix: Str) -> List<Block> {
 fn verse_text(verse: Verse, margin_width: Int, width: Int) -> Text {
   var lines = List<Text>()
   for at, part in verse.parts {
-    margin = " ".repeat(margin_width) + if at == 0 { "" } else { indent }
+    role = verse.role_of(at)
+    margin = " ".repeat(margin_width) + if role == :second { indent } else { "" }
     if part is :flagged(_, problem) { lines.push("{margin}!! {problem.message()}") }
 
-    blocks = blocks_of(part, suffix: if at + 1 < verse.parts.size { " *" } else { "" })
+    blocks = blocks_of(part, role.suffix)
     for index, row in wrap(blocks, width - margin.size) {
       if not row.notes.is_blank() { lines.push(margin + row.notes) }
       start = if at == 0 and index == 0 {
