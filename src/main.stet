@@ -70,7 +70,7 @@ fn run(options: Options) -> u8 {
   })
 
   if options.unlisted {
-    (unlisted, passed_over) = psalm.unlisted_words(entries, list)
+    (unlisted, passed_over) = psalm.unlisted_words(entries, chant, list)
     print(unlisted.map(word => "{word}\n").join(""))
     return report(options.verses, passed_over)
   }

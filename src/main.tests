@@ -361,6 +361,7 @@ test "--unlisted exits with 0 if it passes over nothing, whatever is flagged" wi
 
 test "--unlisted either lists a drawn half-line's missing word, or says why it can't" (seed: u64)
     with scenarios {
+  has_flex = each(false, true)
   readable: List<Text> = ["", "^soul,", "sh<1>epherd", "<9>Lord", "Name^'s", "Lord|—is"]
   unreadable: List<(Text, Text)> = [
     ("Lord^ is", "a mark has to come just before its syllable"),
@@ -374,23 +375,65 @@ test "--unlisted either lists a drawn half-line's missing word, or says why it c
     var halves = List<Text>()
     size = 1 + rng.below(3)
     for at in 0..size {
-      word = if rng.below(2) == 0 { Text("my") } else { "new{line}x{at}" }
-      if rng.below(4) == 0 {
-        (typed, reason) = unreadable[rng.below(unreadable.size)]
-        half = if size != 2 { "" } else if at == 0 { "first half: " } else { "second half: " }
-        halves.push("{word} {typed}")
-        expected.stderr.add("point: verses:{line}: {half}{reason}\n")
-        expected.exit_code = 1
-      } else {
-        halves.push("{word} {readable[rng.below(readable.size)]}")
-        if word != "my" { expected.stdout.add("{word}\n") }
+      var stretches = List<Text>()
+      count = if has_flex { 1 + rng.below(3) } else { 1 }
+      for index in 0..count {
+        word = if rng.below(2) == 0 { Text("my") } else { "new{line}x{at}x{index}" }
+        if rng.below(4) == 0 {
+          (typed, reason) = unreadable[rng.below(unreadable.size)]
+          name = match (size, at, count, index) {
+            (2, 0, 2, 0) => "flex: "
+            (2, 0, _, _) => "first half: "
+            (2, _, _, _) => "second half: "
+            else => ""
+          }
+
+          stretches.push("{word} {typed}")
+          expected.stderr.add("point: verses:{line}: {name}{reason}\n")
+          expected.exit_code = 1
+        } else {
+          stretches.push("{word} {readable[rng.below(readable.size)]}")
+          if word != "my" { expected.stdout.add("{word}\n") }
+        }
       }
+
+      halves.push(stretches.join(if rng.below(2) == 0 { "†" } else { " † " }))
     }
 
     verses.add("\n{halves.join(" * ")}")
   }
 
-  with_verses(verses, () => { expect run_command("{arguments} --unlisted") == expected })
+  with_verses(verses, () => {
+    if has_flex { write_file("tone", flex_tone) }
+    expect run_command("{arguments} --unlisted") == expected
+  })
+}
+
+test "--unlisted takes each stretch between †s for a half-line, if there's a flex" with scenarios {
+  verses = """
+    1 my ^God † O Lord^ † my ^King * | my † | Zion
+    2 | my rock † | my tower † O^
+    """
+  stray = "a mark has to come just before its syllable"
+  late_bar = "a half-line can have one |, before any other placement"
+  with_verses(verses, () => {
+    expect run_command("{arguments} --unlisted") == CommandResult {
+      exit_code: 1,
+      stderr: """
+        point: verses:1: first half: {stray}
+        point: verses:1: second half: {late_bar}
+        point: verses:2: {late_bar}
+
+        """,
+    }
+
+    write_file("tone", flex_tone)
+    expect run_command("{arguments} --unlisted") == CommandResult {
+      exit_code: 1,
+      stdout: "God\nKing\nZion\nrock\ntower\n",
+      stderr: "point: verses:1: first half: {stray}\npoint: verses:2: {stray}\n",
+    }
+  })
 }
 
 fn refused(message: Str) -> CommandResult {

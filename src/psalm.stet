@@ -189,44 +189,60 @@ spec fn is_covered(half: Str, list: SyllableList) -> Bool {
   syllables.has_every_word(marked, list)
 }
 
-// A pointed part was divided, so it can't have an unlisted word.
-spec fn is_part_covered(part: Part, list: SyllableList) -> Bool {
-  :flagged(typed, _) = part else return true
-  every half in typed.split('*').list() { is_covered(half, list) }
+// With a flex, the words on each side of a † are read apart.
+spec fn is_half_covered(half: Str, chant: Pattern, list: SyllableList) -> Bool {
+  if chant.flex is none { return is_covered(half, list) }
+  every stretch in half.split_text("†") { is_covered(stretch, list) }
 }
 
-spec fn are_covered(entries: [Entry], list: SyllableList) -> Bool {
+// A pointed part was divided, so it can't have an unlisted word.
+spec fn is_part_covered(part: Part, chant: Pattern, list: SyllableList) -> Bool {
+  :flagged(typed, _) = part else return true
+  every half in typed.split('*').list() { is_half_covered(half, chant, list) }
+}
+
+spec fn are_covered(entries: [Entry], chant: Pattern, list: SyllableList) -> Bool {
   every entry in entries {
     if entry is :verse(verse) {
-      every part in verse.parts { is_part_covered(part, list) }
+      every part in verse.parts { is_part_covered(part, chant, list) }
     }
   }
+}
+
+// Splits a flagged part's text at each *, and at each † if the chant has a flex.
+fn half_lines(typed: Str, chant: Pattern) -> List<Str> {
+  halves = typed.split('*').list()
+  if chant.flex is none { halves } else { halves.flat_map(half => half.split_text("†")) }
 }
 
 // Returns each word that the list lacks, as it was first spelled, and a flag for each half-line
 // that was passed over. A part has only the first problem that was found, so this looks at the text
 // of every flagged part.
-pub fn unlisted_words(entries: [Entry], list: SyllableList) -> (List<Text>, List<Flag>) {
-  claim if result.0.is_empty() and result.1.is_empty() { are_covered(entries, list) }
+pub fn unlisted_words(
+  entries: [Entry],
+  chant: Pattern,
+  list: SyllableList,
+) -> (List<Text>, List<Flag>) {
+  claim if result.0.is_empty() and result.1.is_empty() { are_covered(entries, chant, list) }
 
   var seen = Set<List<Text>>(), unlisted = List<Text>(), passed_over = List<Flag>()
   for index, entry in entries {
     // Until there's something to report, the list covers all that has been looked at.
     invariant if unlisted.is_empty() and passed_over.is_empty() {
-      seen.is_empty() and are_covered(entries[..index], list)
+      seen.is_empty() and are_covered(entries[..index], chant, list)
     }
 
     :verse(verse) = entry else continue
     for at, part in verse.parts {
       invariant if unlisted.is_empty() and passed_over.is_empty() {
         seen.is_empty()
-          and are_covered(entries[..index], list)
-          and every done in 0..at { is_part_covered(verse.parts[done], list) }
+          and are_covered(entries[..index], chant, list)
+          and every done in 0..at { is_part_covered(verse.parts[done], chant, list) }
       }
 
       :flagged(typed, _) = part else continue
       spec was_empty = unlisted.is_empty() and passed_over.is_empty()
-      halves = typed.split('*').list()
+      halves = half_lines(typed, chant)
       for count, half in halves {
         invariant if unlisted.is_empty() and passed_over.is_empty() {
           was_empty
