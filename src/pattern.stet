@@ -19,6 +19,9 @@ pub data Note { pitch: Text, kind: NoteKind }
 // Note 0 is the reciting note, and the notes of the ending count from 1.
 pub type Melody = List<Note> where is_melody(it)
 
+// The notes for one syllable of an intonation, as they're written and printed: g or g~a.
+pub type Step = Text
+
 pub data Pattern { flex: Melody? = none, first: Melody, second: Melody }
 
 // The ending's first note is never optional, so that there's always a place to leave the reciting

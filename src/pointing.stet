@@ -1,20 +1,25 @@
 // Points one half-line, or says why it can't be pointed.
 import ./fitting { Marks }
 import ./marked_text
-import ./pattern { Melody }
+import ./pattern { Melody, Step }
 import ./problems { Problem }
 import ./syllable_list { SyllableList }
 import ./syllables { Syllable }
 import ./words
 
-// `starts` has the number of the note on which each syllable starts.
+// `intoned` has a syllable for each of the intonation's `steps`, and `syllables` has the rest.
+// `starts` has the number of the note on which each of those starts.
 pub type Pointing {
+  pub readonly steps: List<Step>,
+  pub readonly intoned: List<Syllable>,
   pub readonly melody: Melody,
   pub readonly syllables: List<Syllable>,
   pub readonly starts: List<Size>,
 }
   // Nothing that breaks a rule of chant can reach the choir's copy as a pointed line.
   claim fitting.is_fit(@melody, @syllables.map(syllable => syllable.marks), @starts)
+  claim @intoned.size == @steps.size
+  claim every syllable in @intoned { syllable.marks.placement is none }
 
 pub type Part = pointed(Pointing) | flagged(typed: Text, problem: Problem)
 
@@ -31,22 +36,46 @@ fn diagnose(melody: Melody, marks: [Marks]) -> Problem {
   :too_few_syllables(marks.size, melody.count(note => not note.kind.is_optional))
 }
 
-pub fn point(typed: Str, melody: Melody, list: SyllableList) -> Part {
+// An intonation is sung whole, unless the editor placed a syllable that it would take.
+spec fn steps_to_sing(intonation: [Step], given: [Syllable]) -> [Step] {
+  is_overruled = any at in 0..given.size {
+    at < intonation.size and given[at].marks.placement is not none
+  }
+
+  if is_overruled { [] } else { intonation }
+}
+
+// Says that there's no way to sing the syllables that are left once `skipped` have been intoned.
+spec fn cannot_fit(melody: Melody, given: [Syllable], skipped: Size) -> Bool {
+  skipped > given.size or every starts: List<Size> {
+    not fitting.is_fit(melody, given[skipped..].map(syllable => syllable.marks), starts)
+  }
+}
+
+// `intonation` is empty unless the half-line is due one.
+pub fn point(typed: Str, melody: Melody, list: SyllableList, intonation: [Step] = []) -> Part {
   claim if result is :flagged(text, _) { text == typed }
   claim if result is :pointed(pointing) { pointing.melody == melody }
 
   // A pointed line has the words that were typed, with the marks that were typed.
   claim if result is :pointed(pointing) {
-    pointing.syllables == syllables.divide(marked_text.parse(typed), list)
-      and syllables.spelling(pointing.syllables) == marked_text.sung_text(words.glyphs_of(typed))
+    sung = pointing.intoned + pointing.syllables
+    sung == syllables.divide(marked_text.parse(typed), list)
+      and syllables.spelling(sung) == marked_text.sung_text(words.glyphs_of(typed))
   }
 
-  // A line that can be read and divided is flagged only if there's no way to sing it.
-  claim if result is :flagged(_, _) and marked_text.is_well_marked(words.glyphs_of(typed)) {
+  claim if result is :pointed(pointing) {
+    pointing.steps == steps_to_sing(intonation, pointing.intoned + pointing.syllables)
+  }
+
+  // A line that can be read and divided is flagged only if there's no way to sing it. The flag
+  // blames the intonation just when the line could be sung without it.
+  claim if result is :flagged(_, problem) and marked_text.is_well_marked(words.glyphs_of(typed)) {
     marked = marked_text.parse(typed)
     if syllables.can_divide(marked, list, words.find_words(marked.glyphs)) {
-      given = syllables.divide(marked, list).map(syllable => syllable.marks)
-      every starts: List<Size> { not fitting.is_fit(melody, given, starts) }
+      given = syllables.divide(marked, list)
+      cannot_fit(melody, given, steps_to_sing(intonation, given).size)
+        and (problem == :no_room_for_intonation) == not cannot_fit(melody, given, 0)
     }
   }
 
@@ -55,6 +84,17 @@ pub fn point(typed: Str, melody: Melody, list: SyllableList) -> Part {
   }
 
   marks = divided.map(syllable => syllable.marks)
-  starts = fitting.fit(melody, marks) else return :flagged(typed, diagnose(melody, marks))
-  :pointed(Pointing { melody, syllables: divided, starts })
+  is_placed = marks.first_items(intonation.size).any(syllable => syllable.placement is not none)
+  steps = if is_placed { intonation[..0] } else { intonation }
+  if steps.size <= marks.size and fitting.fit(melody, marks[steps.size..]) is some(starts) {
+    var intoned = divided
+    rest = intoned.split_off(steps.size)
+    return :pointed(Pointing { steps, intoned, melody, syllables: rest, starts })
+  }
+
+  if not steps.is_empty() and fitting.fit(melody, marks) is not none {
+    return :flagged(typed, :no_room_for_intonation)
+  }
+
+  :flagged(typed, diagnose(melody, marks))
 }

@@ -1,12 +1,13 @@
 import ./input
 
-fn pointed(typed: Str) -> Part {
+fn pointed(typed: Str, intonation: [Step] = []) -> Part {
   melody = pattern.parse(input.read_lines("first: c | b ^a (g) g\nsecond: c | c")).first
-  point(typed, melody, syllable_list.parse(input.read_lines("the Lord is my shep-herd")))
+  list = syllable_list.parse(input.read_lines("the Lord is my shep-herd"))
+  point(typed, melody, list, intonation)
 }
 
-fn reason(typed: Str) -> Text {
-  :flagged(_, problem) = pointed(typed) else return "not flagged"
+fn reason(typed: Str, intonation: [Step] = []) -> Text {
+  :flagged(_, problem) = pointed(typed, intonation) else return "not flagged"
   problem.message()
 }
 
@@ -28,4 +29,30 @@ test "a flag says why the line doesn't fit" {
 test "a line that can't be divided is flagged too" {
   expect reason("The Lord my ^God reigns") == "not in the syllable list: God reigns"
   expect reason("The Lord^ is") == "a mark has to come just before its syllable"
+}
+
+const two_steps: List<Step> = ["f", "g~a"]
+
+test "an intonation takes the first syllables, stressed or not, and the rest are fitted" {
+  expect pointed("The ^Lord is my ^shepherd;", two_steps) is :pointed(pointing)
+    and pointing.steps == two_steps
+    and pointing.intoned.map(syllable => syllable.text) == ["The ", "Lord "]
+    and pointing.starts == [0, 1, 2, 4]
+  expect pointed("^Lord is | my ^shepherd;", two_steps) is :pointed(pointing)
+    and pointing.steps == two_steps
+    and pointing.starts == [1, 2, 4]
+}
+
+test "a placement on a syllable that would be intoned drops the whole intonation" {
+  typed = each("| my ^shepherd", "is | my ^shepherd", "my <2>shepherd", "<1-4>Lord", "my <9>Lord")
+  expect pointed(typed, two_steps) == pointed(typed)
+}
+
+test "a flag blames the intonation only if the line would fit without it" {
+  expect reason(each("is my ^shepherd", "my ^shepherd", "my ^shep<4>herd"), two_steps)
+    == "there isn't room for both the intonation and the ending"
+
+  typed = each("^Lord", "^shepherd", "The Lord is my shepherd", "is my shep<5>herd", "my ^God", "")
+  expect pointed(typed) is :flagged(_, _)
+  expect pointed(typed, two_steps) == pointed(typed)
 }

@@ -13,6 +13,7 @@ pub type Problem =
   | too_few_syllables(found: Size, needed: Size)
   | no_stress_for_accent
   | placements_dont_fit
+  | no_room_for_intonation
 
 pub fn Problem.message(self) -> Text {
   match self {
@@ -31,5 +32,6 @@ pub fn Problem.message(self) -> Text {
       "the ending needs {needed} syllables, but this has only {found}"
     :no_stress_for_accent => "no marked stress falls where an accented note needs one"
     :placements_dont_fit => "the syllables don't fit the notes around the placements"
+    :no_room_for_intonation => "there isn't room for both the intonation and the ending"
   }
 }

@@ -58,37 +58,36 @@ fn notes_for(half: Pointing, at: Size) -> Text {
   note_numbers(half, at).map(number => sign(half.melody[number])).join("~")
 }
 
-// Returns a block for each recited word, and then one for the whole ending. A word in which the
-// ending begins belongs to the ending.
+// Returns a block for each intoned or recited word, and then one for the whole ending. A word in
+// which the ending begins belongs to the ending.
 pub fn blocks(half: Pointing) -> List<Block> {
   recited = half.starts.count(start => start == 0)
-  var done = List<Block>(), word = ""
+  var done = List<Block>(), block = Block {}
+  for at, syllable in half.intoned {
+    is_before_bar = recited == 0 and at + 1 == half.intoned.size
+    hyphen = if syllable.ends_word { "" } else if is_before_bar { "- " } else { "-" }
+    block.add(half.steps[at], syllable.text + hyphen)
+    if syllable.ends_word { done.push(replace(edit block, Block {})) }
+  }
+
+  // The reciting note is shown just once.
+  var pitch = half.melody[0].pitch, word = ""
   for syllable in half.syllables[..recited] {
     word.add(syllable.text)
     if syllable.ends_word {
-      done.push(recited_block(half, done.is_empty(), replace(edit word, "")))
+      block.add(replace(edit pitch, ""), replace(edit word, ""))
+      done.push(replace(edit block, Block {}))
     }
   }
 
-  var ending = if word.is_empty() {
-    Block {}
-  } else {
-    recited_block(half, done.is_empty(), "{word}- ")
-  }
-
-  ending.add("|", "|")
+  if not word.is_empty() { block.add(pitch, "{word}- ") }
+  block.add("|", "|")
   for at in recited..half.syllables.size {
     syllable = half.syllables[at]
     hyphen = if syllable.ends_word { "" } else { "-" }
-    ending.add(notes_for(half, at), syllable.text + hyphen)
+    block.add(notes_for(half, at), syllable.text + hyphen)
   }
 
-  done.push(ending)
+  done.push(block)
   done
-}
-
-fn recited_block(half: Pointing, is_first: Bool, text: Str) -> Block {
-  var block = Block {}
-  block.add(if is_first { half.melody[0].pitch } else { "" }, text)
-  block
 }

@@ -4,10 +4,10 @@ import ./pointing
 import ./syllable_list
 
 // Returns the row of notes and the row of text.
-fn rows(melody: Str, typed: Str) -> (Text, Text) {
+fn rows(melody: Str, typed: Str, intonation: [pattern.Step] = []) -> (Text, Text) {
   chant = pattern.parse(input.read_lines("first: {melody}\nsecond: c | c"))
   list = syllable_list.parse(input.read_lines("O he re-stor-eth my soul mer-ci-ful 主 よ"))
-  :pointed(half) = pointing.point(typed, chant.first, list) else panic("it was flagged")
+  :pointed(half) = pointing.point(typed, chant.first, list, intonation) else panic("it was flagged")
   all = blocks(half)
   (
     all.map(block => block.notes).join("").trim_end(),
@@ -39,4 +39,17 @@ test "placed notes are slurred or repeated" {
 
 test "columns allow for long pitches and wide letters" {
   expect rows("sol | ^la sol", "O ^主 よ") == ("sol | ^la sol", "O   | 主  よ")
+}
+
+test "an intoned syllable is under its step, and the reciting note may be inside a word" {
+  expect rows("c | ^d", "He restoreth my ^soul", ["f", "g~a"])
+    == ("f  g~a c          | ^d", "He re- storeth my | soul")
+  expect rows("c | ^d", "merci^ful", ["f"]) == ("f   c   | ^d", "mer-ci- | ful")
+}
+
+test "an intonation may lead straight to the ending, and the bar keeps its space" {
+  expect rows("c | ^d c", "He re^storeth", ["f", "g"]) == ("f  g   | ^d   c", "He re- | stor-eth")
+  expect rows("c | ^d c", "re^storeth", ["f~g~a"]) == ("f~g~a | ^d   c", "re-   | stor-eth")
+  expect rows("c | ^d", "my ^soul", ["f"]) == ("f  | ^d", "my | soul")
+  expect rows("c | ^d", "my—^soul", ["f"]) == ("f  | ^d", "my—| soul")
 }
