@@ -444,8 +444,9 @@ test "a file that can't be used is named, and no copy is printed" with scenarios
   with_verses("# Psalm 23", () => {
     expect run_command(arguments) == refused("verses: there are no verses")
     expect run_command("gone -s list -p tone") == refused("gone: no such file or folder")
-    expect run_command("verses -s list -p list")
-      == refused("list:1: expected \"first:\" or \"second:\", or an optional \"flex:\"")
+    expect run_command("verses -s list -p list") == refused(
+      "list:1: expected \"first:\" or \"second:\", or an optional \"intonation:\" or \"flex:\""
+    )
 
     write_file("list", "bless-ed\nblessed")
     expect run_command(arguments) == refused("list:2: \"blessed\" is divided another way on line 1")

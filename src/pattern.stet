@@ -1,8 +1,9 @@
-// A chant's pattern, which has a melody for each half of a verse, and may have one for the flex:
+// A chant's pattern, which has a melody for each half of a verse. The first two lines are optional:
 //
-//     flex:   c | ^c (a) ~a
-//     first:  c | ^d (c) ~c
-//     second: c | b c ^a (g) ~g
+//     intonation: g a~c
+//     flex:       c | ^c (a) ~a
+//     first:      c | ^d (c) ~c
+//     second:     c | b c ^a (g) ~g
 import ./input { Line, Mistake }
 
 // A melody can be sung with no syllable on an optional note.
@@ -22,7 +23,13 @@ pub type Melody = List<Note> where is_melody(it)
 // The notes for one syllable of an intonation, as they're written and printed: g or g~a.
 pub type Step = Text
 
-pub data Pattern { flex: Melody? = none, first: Melody, second: Melody }
+// `intonation` is empty if the chant has none.
+pub data Pattern {
+  intonation: List<Step> = [],
+  flex: Melody? = none,
+  first: Melody,
+  second: Melody,
+}
 
 // The ending's first note is never optional, so that there's always a place to leave the reciting
 // note.
@@ -35,6 +42,8 @@ fn is_melody(notes: [Note]) -> Bool {
 
 const signs = ascii_set("|^~()")
 
+fn is_pitch(text: Str) -> Bool { not text.is_empty() and text.find_in(signs) is none }
+
 fn parse_note(word: Str) -> Note? {
   note = if word.strip_prefix("^") is some(pitch) {
     Note { pitch, kind: :accented }
@@ -46,17 +55,23 @@ fn parse_note(word: Str) -> Note? {
     Note { pitch: word, kind: :plain }
   }
 
-  if note.pitch.is_empty() or note.pitch.find_in(signs) is not none { none } else { note }
+  if is_pitch(note.pitch) { note } else { none }
 }
 
-fn parse_melody(line: Line) -> Melody {
-  // Dropping the rest of the line would be a guess, since "f #" may be a mistyped sharp.
-  if line.text.replace("|", " ").words().any(word => word.trim_chars(signs).starts_with("#")) {
+// Dropping the rest of the line would be a guess, since "f #" may be a mistyped sharp. `separator`
+// is the sign that parts two pitches even with no space around it.
+fn refuse_comment(line: Line, separator: Str) {
+  if line.text.replace(separator, " ")
+      .words()
+      .any(word => word.trim_chars(signs).starts_with("#")) {
     fail line.mistake(
       "a pitch can't begin with #: a comment needs a line of its own, and a sharp goes after its note"
     )
   }
+}
 
+fn parse_melody(line: Line) -> Melody {
+  refuse_comment(line, separator: "|")
   (before, some(ending)) = line.text.cut('|')
     else fail line.mistake("expected a | between the reciting note and the ending")
 
@@ -102,16 +117,35 @@ fn find_flex(lines: [Line], first: Melody) -> Melody? {
   flex
 }
 
-const labels: List<Text> = ["flex:", "first:", "second:"]
+fn find_intonation(lines: [Line]) -> List<Step> {
+  line = find_line(lines, "intonation:", "there's already an intonation") else return []
+  refuse_comment(line, separator: "~")
+
+  var steps = List<Step>()
+  for word in line.text.words() {
+    if not word.split('~').all(pitch => is_pitch(pitch)) {
+      fail line.mistake("\"{word}\" isn't a step of an intonation: write it like g or g~a")
+    }
+
+    steps.push(word)
+  }
+
+  if steps.is_empty() { fail line.mistake("an intonation needs at least one step") }
+  steps
+}
+
+const labels: List<Text> = ["intonation:", "flex:", "first:", "second:"]
 
 pub fn parse(lines: [Line]) -> Pattern {
   for line in lines {
     if not (line.is_comment() or labels.any(label => line.text.starts_with(label))) {
-      fail line.mistake("expected \"first:\" or \"second:\", or an optional \"flex:\"")
+      fail line.mistake(
+        "expected \"first:\" or \"second:\", or an optional \"intonation:\" or \"flex:\""
+      )
     }
   }
 
   first = find_melody(lines, "first")
   second = find_melody(lines, "second")
-  Pattern { flex: find_flex(lines, first), first, second }
+  Pattern { intonation: find_intonation(lines), flex: find_flex(lines, first), first, second }
 }

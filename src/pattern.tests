@@ -21,7 +21,7 @@ test "each half needs exactly one melody" {
   expect refusal("first: c | d") == "0: no line begins with \"second:\""
   expect refusal("first: c | d\nfirst: c | e") == "2: the first half already has a melody"
   expect refusal("first: c | d\nthird: c | e")
-    == "2: expected \"first:\" or \"second:\", or an optional \"flex:\""
+    == "2: expected \"first:\" or \"second:\", or an optional \"intonation:\" or \"flex:\""
 }
 
 const halves = "first: c | d\nsecond: g | f\n"
@@ -37,6 +37,26 @@ test "a flex is written like the other melodies, on the first half's reciting no
   expect refusal("{halves}flex: c a") == "3: expected a | between the reciting note and the ending"
   expect refusal("flex: {each("g", "C", "c#")} | a\n{halves}")
     == "1: the flex has to have the first half's reciting note, c"
+}
+
+test "an intonation is optional, and may come anywhere, once" {
+  expect parse_text(halves).intonation == []
+  text = each("intonation: f# g~a~Bb\n{halves}", "{halves}intonation:f#  g~a~Bb")
+  expect parse_text(text).intonation == ["f#", "g~a~Bb"]
+  expect refusal("intonation: g\n{halves}intonation: g") == "4: there's already an intonation"
+}
+
+test "an intonation has steps, which are pitches with no sign but a ~ between them" {
+  expect refusal("{halves}intonation:") == "3: an intonation needs at least one step"
+
+  word = each("^a", "(a)", "~a", "a~", "~", "g~~a", "g~^a", "|", "g|a")
+  expect refusal("{halves}intonation: g {word} a")
+    == "3: \"{word}\" isn't a step of an intonation: write it like g or g~a"
+}
+
+test "no pitch of an intonation begins with #" {
+  expect refusal("{halves}intonation:{each("#g", " g~#a", " g a # tone 8")}")
+    .starts_with("3: a pitch can't begin with #")
 }
 
 test "a melody needs a reciting note and a bar" {

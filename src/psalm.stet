@@ -2,7 +2,7 @@
 import unicode
 import ./input { Line }
 import ./marked_text
-import ./pattern { Pattern }
+import ./pattern { Pattern, Step }
 import ./pointing { Part }
 import ./problems { Problem }
 import ./syllable_list { SyllableList }
@@ -57,17 +57,24 @@ pub fn split_number(verse: Str) -> (Str, Str) {
 }
 
 // Says that `parts` has the words before a † on the flex's melody, and the rest on the first.
-spec fn is_first_half_of(parts: [Part], text: Str, chant: Pattern, list: SyllableList) -> Bool {
+// Only the part that opens the verse gets the intonation.
+spec fn is_first_half_of(
+  parts: [Part],
+  text: Str,
+  chant: Pattern,
+  list: SyllableList,
+  intonation: [Step],
+) -> Bool {
   if chant.flex is some(flex) and text.cut_text("†") is (before, some(after)) {
     if after.contains("†") {
       parts is [:flagged(whole, :misplaced_dagger)] and whole == text
     } else {
       parts.size == 2
-        and parts[0] == pointing.point(before.trim(), flex, list)
+        and parts[0] == pointing.point(before.trim(), flex, list, intonation)
         and parts[1] == pointing.point(after.trim(), chant.first, list)
     }
   } else {
-    parts.size == 1 and parts[0] == pointing.point(text, chant.first, list)
+    parts.size == 1 and parts[0] == pointing.point(text, chant.first, list, intonation)
   }
 }
 
@@ -80,28 +87,42 @@ spec fn is_second_half_of(part: Part, text: Str, chant: Pattern, list: SyllableL
 }
 
 // Says that each half of the line was pointed from its own text, and to its own melody.
-spec fn is_verse_of(verse: Verse, line: Line, chant: Pattern, list: SyllableList) -> Bool {
+spec fn is_verse_of(
+  verse: Verse,
+  line: Line,
+  chant: Pattern,
+  list: SyllableList,
+  intonation: [Step],
+) -> Bool {
   (number, text) = split_number(line.text)
   verse.line_number == line.number
     and verse.number == number
     and if text.cut('*') is (first, some(second)) and not second.has('*') {
       last = verse.parts.size - 1
       last > 0
-        and is_first_half_of(verse.parts[..last], first.trim(), chant, list)
+        and is_first_half_of(verse.parts[..last], first.trim(), chant, list, intonation)
         and is_second_half_of(verse.parts[last], second.trim(), chant, list)
     } else {
       verse.parts is [:flagged(whole, :not_two_halves)] and whole == text
     }
 }
 
-fn point_first_half(text: Str, chant: Pattern, list: SyllableList) -> List<Part> {
-  claim is_first_half_of(result, text, chant, list)
+fn point_first_half(
+  text: Str,
+  chant: Pattern,
+  list: SyllableList,
+  intonation: [Step],
+) -> List<Part> {
+  claim is_first_half_of(result, text, chant, list, intonation)
 
   if chant.flex is some(flex) and text.contains("†") {
     [before, after] = text.split_text("†") else return [:flagged(text, :misplaced_dagger)]
-    [pointing.point(before.trim(), flex, list), pointing.point(after.trim(), chant.first, list)]
+    [
+      pointing.point(before.trim(), flex, list, intonation),
+      pointing.point(after.trim(), chant.first, list),
+    ]
   } else {
-    [pointing.point(text, chant.first, list)]
+    [pointing.point(text, chant.first, list, intonation)]
   }
 }
 
@@ -112,13 +133,19 @@ fn point_second_half(text: Str, chant: Pattern, list: SyllableList) -> Part {
   pointing.point(text, chant.second, list)
 }
 
-fn point_verse(line: Line, group: Group, chant: Pattern, list: SyllableList) -> Verse {
-  claim is_verse_of(result, line, chant, list) and result.group == group
+fn point_verse(
+  line: Line,
+  group: Group,
+  chant: Pattern,
+  list: SyllableList,
+  intonation: [Step],
+) -> Verse {
+  claim is_verse_of(result, line, chant, list, intonation) and result.group == group
 
   (number, text) = split_number(line.text)
   parts: List<Part> = match text.split('*').list() {
     [first, second] => {
-      var halves = point_first_half(first.trim(), chant, list)
+      var halves = point_first_half(first.trim(), chant, list, intonation)
       halves.push(point_second_half(second.trim(), chant, list))
       halves
     }
@@ -136,13 +163,20 @@ spec fn take_turns(groups: [Group]) -> Bool {
   every at in 0..groups.size { (groups[at] == :a) == (at % 2 == 0) }
 }
 
+// The file's first verse is due the intonation, and so is the first after each heading.
+spec fn intonation_due(lines: [Line], at: Int, chant: Pattern) -> [Step] {
+  is_due = lines.get(at - 1)?.is_comment() else true
+  if is_due { chant.intonation } else { [] }
+}
+
 pub fn point(lines: [Line], chant: Pattern, list: SyllableList) -> List<Entry> {
   // No line is lost, and the verses keep their order.
   claim result.size == lines.size
   claim every at in 0..lines.size {
     match result[at] {
       :heading(text) => lines[at].is_comment() and text == lines[at].text[1..].trim()
-      :verse(verse) => not lines[at].is_comment() and is_verse_of(verse, lines[at], chant, list)
+      :verse(verse) => not lines[at].is_comment()
+        and is_verse_of(verse, lines[at], chant, list, intonation_due(lines, at, chant))
     }
   }
 
@@ -150,13 +184,15 @@ pub fn point(lines: [Line], chant: Pattern, list: SyllableList) -> List<Entry> {
   claim take_turns(groups_of(result))
 
   var entries = List<Entry>(), group = Group.a
-  for line in lines {
+  for at, line in lines {
     invariant take_turns(groups_of(entries)) and (group == :a) == (groups_of(entries).size % 2 == 0)
 
     if line.is_comment() {
       entries.push(:heading(line.text.trim_prefix("#").trim()))
     } else {
-      entries.push(:verse(point_verse(line, group, chant, list)))
+      is_intoned = at == 0 or lines[at - 1].is_comment()
+      intonation = if is_intoned { chant.intonation[..] } else { chant.intonation[..0] }
+      entries.push(:verse(point_verse(line, group, chant, list, intonation)))
       group = if group == :a { :b } else { :a }
     }
   }

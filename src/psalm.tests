@@ -47,3 +47,38 @@ test "a verse's number is set aside, but never a word" {
   verse = each("4The Lord", "4O God", "a song", "... and", "4")
   expect split_number(verse) == ("", verse)
 }
+
+// Returns how many steps are sung in each part of each verse, with ! for one that's flagged.
+fn steps_sung(text: Str) -> List<Text> {
+  chant =
+    pattern.parse(input.read_lines("intonation: g a\nflex: c | a\nfirst: c | d\nsecond: g | f"))
+  entries = point(input.read_lines(text), chant, syllable_list.parse(input.read_lines("O")))
+  entries.filter_map(entry => {
+    :verse(verse) = entry else return none
+    counts = verse.parts.map(part => match part {
+      :pointed(half) => "{half.steps.size}"
+      :flagged(_, _) => Text("!")
+    })
+
+    some(counts.join(" "))
+  })
+}
+
+test "the first verse is intoned, and so is the first after each heading" {
+  verse = "O O O * O O O"
+  expect steps_sung("{verse}\n\n1 {verse}\n# Psalm 2\n#\n7 {verse}\n{verse}")
+    == ["2 0", "0 0", "2 0", "0 0"]
+}
+
+test "an intonation is passed on to no other verse or half-line" {
+  (verse, expected) = each(
+    ("O O O † O O O * O O O", "2 0 0"),
+    ("O † O O O * O O O", "! 0 0"),
+    ("O † | O * O O O", "! 0 0"),
+    ("| O † O O O * O O O", "0 0 0"),
+    ("O O * O O O", "! 0"),
+    ("O O O † O † O * O O O", "! 0"),
+    ("O O O", "!"),
+  )
+  expect steps_sung("{verse}\nO O O * O O O") == [expected, "0 0"]
+}
