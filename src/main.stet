@@ -17,8 +17,9 @@ type Width = Int where it >= 1
 data Options {
   verses: cli.File,     // a verse on each line, with * between its halves and ^ before each stress
   syllables: cli.File,  // the words, divided like shep-herd
-  pattern: cli.File,    // the melody for each half of a verse
+  pattern: cli.File,    // the melody for each half of a verse, and any intonation or flex
   width: Width = 80,    // wrap the verses at N columns
+  canticle: Bool,       // sing the intonation in every verse
   unlisted: Bool,       // print only the words that the syllable list lacks
 }
 
@@ -60,13 +61,18 @@ fn report(file: cli.File, flags: [Flag]) -> u8 {
 
 fn run(options: Options) -> u8 {
   chant = load(options.pattern, lines => pattern.parse(lines))
+  if options.canticle and chant.intonation.is_empty() {
+    message = "--canticle needs an intonation, but no line begins with \"intonation:\""
+    fail Failure.bad_input(locate(options.pattern, none, message))
+  }
+
   list = load(options.syllables, lines => syllable_list.parse(lines))
   entries = load(options.verses, lines => {
     if lines.all(line => line.is_comment()) {
       fail Mistake { line_number: none, message: "there are no verses" }
     }
 
-    psalm.point(lines, chant, list)
+    psalm.point(lines, chant, list, is_canticle: options.canticle)
   })
 
   if options.unlisted {

@@ -453,6 +453,13 @@ test "a file that can't be used is named, and no copy is printed" with scenarios
   })
 }
 
+test "--canticle is refused if the pattern has no intonation" with scenarios {
+  with_verses("my ^soul * I shall not ^want", () => {
+    expect run_command("{arguments} --canticle{each("", " --unlisted")}")
+      == refused("tone: --canticle needs an intonation, but no line begins with \"intonation:\"")
+  })
+}
+
 test "a comment after a melody is refused, and isn't sung" with scenarios {
   advice =
     "a pitch can't begin with #: a comment needs a line of its own, and a sharp goes after its note"

@@ -163,20 +163,32 @@ spec fn take_turns(groups: [Group]) -> Bool {
   every at in 0..groups.size { (groups[at] == :a) == (at % 2 == 0) }
 }
 
-// The file's first verse is due the intonation, and so is the first after each heading.
-spec fn intonation_due(lines: [Line], at: Int, chant: Pattern) -> [Step] {
-  is_due = lines.get(at - 1)?.is_comment() else true
+// The file's first verse is due the intonation, and so is the first after each heading. In a
+// canticle, every verse is.
+spec fn intonation_due(lines: [Line], at: Int, chant: Pattern, is_canticle: Bool) -> [Step] {
+  is_due = is_canticle or (lines.get(at - 1)?.is_comment() else true)
   if is_due { chant.intonation } else { [] }
 }
 
-pub fn point(lines: [Line], chant: Pattern, list: SyllableList) -> List<Entry> {
+pub fn point(
+  lines: [Line],
+  chant: Pattern,
+  list: SyllableList,
+  is_canticle: Bool = false,
+) -> List<Entry> {
   // No line is lost, and the verses keep their order.
   claim result.size == lines.size
   claim every at in 0..lines.size {
     match result[at] {
       :heading(text) => lines[at].is_comment() and text == lines[at].text[1..].trim()
       :verse(verse) => not lines[at].is_comment()
-        and is_verse_of(verse, lines[at], chant, list, intonation_due(lines, at, chant))
+        and is_verse_of(
+          verse,
+          lines[at],
+          chant,
+          list,
+          intonation_due(lines, at, chant, is_canticle),
+        )
     }
   }
 
@@ -190,7 +202,7 @@ pub fn point(lines: [Line], chant: Pattern, list: SyllableList) -> List<Entry> {
     if line.is_comment() {
       entries.push(:heading(line.text.trim_prefix("#").trim()))
     } else {
-      is_intoned = at == 0 or lines[at - 1].is_comment()
+      is_intoned = is_canticle or at == 0 or lines[at - 1].is_comment()
       intonation = if is_intoned { chant.intonation[..] } else { chant.intonation[..0] }
       entries.push(:verse(point_verse(line, group, chant, list, intonation)))
       group = if group == :a { :b } else { :a }

@@ -49,10 +49,11 @@ test "a verse's number is set aside, but never a word" {
 }
 
 // Returns how many steps are sung in each part of each verse, with ! for one that's flagged.
-fn steps_sung(text: Str) -> List<Text> {
+fn steps_sung(text: Str, is_canticle: Bool = false) -> List<Text> {
   chant =
     pattern.parse(input.read_lines("intonation: g a\nflex: c | a\nfirst: c | d\nsecond: g | f"))
-  entries = point(input.read_lines(text), chant, syllable_list.parse(input.read_lines("O")))
+  list = syllable_list.parse(input.read_lines("O"))
+  entries = point(input.read_lines(text), chant, list, is_canticle)
   entries.filter_map(entry => {
     :verse(verse) = entry else return none
     counts = verse.parts.map(part => match part {
@@ -68,6 +69,11 @@ test "the first verse is intoned, and so is the first after each heading" {
   verse = "O O O * O O O"
   expect steps_sung("{verse}\n\n1 {verse}\n# Psalm 2\n#\n7 {verse}\n{verse}")
     == ["2 0", "0 0", "2 0", "0 0"]
+}
+
+test "every verse of a canticle is intoned, unless it's flagged or placed" {
+  verses = "O O O * O\nO O * O\nO | O * O\nO O O † O * O"
+  expect steps_sung(verses, is_canticle: true) == ["2 0", "! 0", "0 0", "2 0 0"]
 }
 
 test "an intonation is passed on to no other verse or half-line" {
