@@ -6,13 +6,23 @@ import ./pattern { Melody, Note, NoteKind }
 import ./syllables { Syllable }
 
 // `syllables` is none if the text has a mistake, and so can't be divided.
-pub data Half { typed: Text, syllables: List<Syllable>? }
+pub data Stretch { typed: Text, syllables: List<Syllable>? }
+
+// `dagger` goes between the stretches. There's just one stretch unless the psalm has a flex.
+pub data Half { stretches: List<Stretch>, dagger: Text }
 
 // A verse may have one half or three, by mistake.
 pub data Verse { number: Text, halves: List<Half> }
 
 pub type Entry = heading(Text) | verse(Verse)
-pub data Psalm { melodies: List<Melody>, entries: List<Entry> }
+
+pub data Psalm {
+  intonation: List<Text>,
+  flex: Melody?,
+  melodies: List<Melody>,
+  entries: List<Entry>,
+  is_canticle: Bool,
+}
 
 pub const list = "O Lord shep-herd mer-ci-ful o'er-flow Dó-mi-ne 主-よ 4-0 7 & bless-ed"
 
@@ -36,6 +46,9 @@ const vocabulary: List<Text> = [
 const openings: List<Text> = ["", "", "", "", "“", "(", "'"]
 const closings: List<Text> = ["", "", "", "", ",", ";", "!”", " !", " -"]
 const gaps: List<Text> = [" ", " ", " ", " ", " ", "-", "—", " — "]
+
+const daggers: List<Text> = [" † ", " † ", "†", "† ", " †"]
+const steps: List<Text> = ["φ", "χ", "φ~χ", "ψ#~ω音~φ", "ω-flat"]
 
 const mistakes: List<Text> = [
   "unlisted", "^", "<0>O", "<1><2>O", "L<2>ord", "O-/", "O^—O", "O/-O", "O<1>,O",
@@ -92,14 +105,15 @@ fn typed_syllable(edit rng: Rng, spelled: Str, given: Marks, can_use_bar: Bool) 
   }
 }
 
-fn half(edit rng: Rng, last_note: Int) -> Half {
+fn stretch(edit rng: Rng, last_note: Int, has_flex: Bool) -> Stretch {
   words = List.filled_by(rng.below(12), _ => one_of(edit rng, vocabulary))
   can_place = rng.below(2) == 0
   var typed = "", divided = List<Syllable>(), left = words.sum(word => word.count("·") + 1)
   for at, word in words {
     // A verse that began with a bare 7 would have that for its number.
     opening = if at == 0 and word.bytes[0].is_digit() { "(" } else { one_of(edit rng, openings) }
-    gap = if at + 1 < words.size { one_of(edit rng, gaps) } else { "" }
+    choices = if has_flex or rng.below(10) > 0 { gaps[..] } else { daggers[..4] }
+    gap = if at + 1 < words.size { one_of(edit rng, choices) } else { "" }
     closing = one_of(edit rng, closings)
     pieces = word.split_text("·").list()
     for index, spelled in pieces {
@@ -129,33 +143,58 @@ fn half(edit rng: Rng, last_note: Int) -> Half {
   }
 
   if rng.below(12) == 0 {
-    return Half { typed: "{typed} {one_of(edit rng, mistakes)}".trim(), syllables: none }
+    return Stretch { typed: "{typed} {one_of(edit rng, mistakes)}".trim(), syllables: none }
   }
 
-  Half { typed, syllables: if divided.is_empty() { none } else { divided } }
+  Stretch { typed, syllables: if divided.is_empty() { none } else { divided } }
 }
 
-fn verse(edit rng: Rng, melodies: [Melody]) -> Verse {
+// A first half often has one †, and now and then either half has too many.
+fn half(edit rng: Rng, own: Melody, flex: Melody?, is_first: Bool) -> Half {
+  var stretches = List<Stretch>()
+  if flex is some(notes) {
+    count = if rng.below(8) == 0 { 1 + rng.below(3) } else if is_first { rng.below(2) } else { 0 }
+    for _ in 0..count {
+      stretches.push(stretch(edit rng, notes.size - 1, has_flex: true))
+    }
+  }
+
+  stretches.push(stretch(edit rng, own.size - 1, has_flex: flex is not none))
+  Half { stretches, dagger: one_of(edit rng, daggers) }
+}
+
+fn verse(edit rng: Rng, melodies: [Melody], flex: Melody?) -> Verse {
   size = if rng.below(10) > 0 { 2 } else { 1 + 2 * rng.below(2) }
-  var halves = List.filled_by(size, at => half(edit rng, melodies[at % 2].size - 1))
+  var halves = List.filled_by(size, at => half(edit rng, melodies[at % 2], flex, at == 0))
 
   // With no * and no words, it wouldn't be a verse at all.
-  if halves is [only] and only.typed.is_empty() { halves[0].typed = "—" }
+  if halves is [only] and only.typed().is_empty() { halves[0].stretches[0].typed = "—" }
   Verse { number: one_of(edit rng, numbers), halves }
 }
 
 pub fn psalm_from(edit rng: Rng) -> Psalm {
   melodies: List<Melody> = [melody(edit rng, "αβγδεζη"), melody(edit rng, "θικλμνξ")]
+  flex: Melody? = if rng.below(2) == 0 {
+    none
+  } else {
+    Melody(melodies[0][..1] + melody(edit rng, "αοπρστυ")[1..])
+  }
+
+  size = if rng.below(2) == 0 { 0 } else { 1 + rng.below(4) }
+  intonation = List.filled_by(size, _ => one_of(edit rng, steps))
+
   var entries = List<Entry>()
   for _ in 0..=rng.below(5) {
     if rng.below(4) == 0 { entries.push(:heading(one_of(edit rng, headings))) }
-    entries.push(:verse(verse(edit rng, melodies)))
+    entries.push(:verse(verse(edit rng, melodies, flex)))
   }
 
-  Psalm { melodies, entries }
+  Psalm { intonation, flex, melodies, entries, is_canticle: size > 0 and rng.below(2) == 0 }
 }
 
-pub fn Verse.typed(self) -> Text { @halves.map(each_half => each_half.typed).join(" * ") }
+pub fn Half.typed(self) -> Text { @stretches.map(piece => piece.typed).join(@dagger) }
+
+pub fn Verse.typed(self) -> Text { @halves.map(each_half => each_half.typed()).join(" * ") }
 
 pub fn Psalm.verses_file(self) -> Text {
   lines = @entries.map(entry => match entry {
@@ -179,5 +218,12 @@ fn typed_melody(notes: [Note]) -> Text {
 }
 
 pub fn Psalm.pattern_file(self) -> Text {
-  "first: {typed_melody(@melodies[0])}\nsecond: {typed_melody(@melodies[1])}\n"
+  var file = "first: {typed_melody(@melodies[0])}\nsecond: {typed_melody(@melodies[1])}\n"
+  if @flex is some(notes) { file.add("flex: {typed_melody(notes)}\n") }
+  if not @intonation.is_empty() { file.add("intonation: {@intonation.join(" ")}\n") }
+  file
+}
+
+pub fn Psalm.options(self) -> Text {
+  if @is_canticle { " --canticle" } else { "" }
 }

@@ -443,7 +443,7 @@ test "a drawn psalm gets a true copy, and each of its flags is reported" (seed: 
   with_verses(given.verses_file(), () => {
     write_file("list", drawn.list)
     write_file("tone", given.pattern_file())
-    outcome = run_command("{arguments} --width {width}")
+    outcome = run_command("{arguments} --width {width}{given.options()}")
     flags = proofreader.proofread(outcome.stdout, given, width)
     expect outcome.stderr.lines().size == flags
     expect outcome.exit_code == if flags > 0 { 1 } else { 0 }
@@ -455,7 +455,7 @@ fn point_retyped(given: drawn.Psalm, retype: fn(Str) -> Text) -> CommandResult {
   write_file("verses", retype(given.verses_file()))
   write_file("list", retype(drawn.list))
   write_file("tone", retype(given.pattern_file()))
-  run_command(arguments)
+  run_command(arguments + given.options())
 }
 
 const apostrophes: List<Char> = ['\'', '’', '‘', 'ʼ', '´', '`', '′']

@@ -83,8 +83,12 @@ test "a # is refused even where it touches the label or the bar" {
 test "a drawn pattern is read back note for note" (seed: u64) {
   var rng = random.new(seed)
   psalm = drawn.psalm_from(edit rng)
-  expect parse_text(psalm.pattern_file())
-    == Pattern { first: psalm.melodies[0], second: psalm.melodies[1] }
+  expect parse_text(psalm.pattern_file()) == Pattern {
+    intonation: psalm.intonation,
+    flex: psalm.flex,
+    first: psalm.melodies[0],
+    second: psalm.melodies[1],
+  }
 }
 
 test "a comment or a stray sharp, anywhere in a drawn melody, is neither sung nor dropped" (

@@ -1,6 +1,6 @@
 // Reads the printed copy of a drawn psalm as a singer would, and accounts for every character of
 // it. The only code that it shares with the program is the search for a fit.
-import ./drawn { Half, Psalm, Verse }
+import ./drawn { Psalm, Stretch, Verse }
 import ./fitting
 import ./pattern { Note }
 import ./syllables { Syllable }
@@ -40,24 +40,37 @@ fn notes_of_ending(melody: [Note], sung: [Syllable], starts: [Size]) -> List<Lis
   notes
 }
 
-fn pointed(melody: [Note], sung: [Syllable], starts: [Size]) -> Part {
+// The first syllables take `steps`, and have 0 in `starts`, as the recited ones do.
+fn pointed(melody: [Note], sung: [Syllable], starts: [Size], steps: [Text]) -> Part {
   notes = notes_of_ending(melody, sung, starts)
   var items = List<Item>()
   for at, syllable in sung {
     is_mid_word = at > 0 and not sung[at - 1].ends_word
+    text = syllable.text + if syllable.ends_word { "" } else { "-" }
+    if at < steps.size {
+      items.push(Item { text, notes: steps[at], can_begin_row: not is_mid_word })
+      continue
+    }
+
     if starts[at] == 0 {
-      if not is_mid_word { items.push(Item { text: "" }) }
+      if at == steps.size {
+        items.push(Item { text: "", notes: melody[0].pitch, can_begin_row: not is_mid_word })
+      } else if not is_mid_word {
+        items.push(Item { text: "" })
+      }
+
       items[items.size - 1].text.add(syllable.text)
-      items[0].notes = melody[0].pitch
       continue
     }
 
     if at == 0 or starts[at - 1] == 0 {
-      if is_mid_word { items[items.size - 1].text.add("- ") }
+      if is_mid_word {
+        items[items.size - 1].text.add(if at == steps.size { " " } else { "- " })
+      }
+
       items.push(Item { text: "| ", notes: "|", can_begin_row: not is_mid_word })
     }
 
-    text = syllable.text + if syllable.ends_word { "" } else { "-" }
     items.push(Item { text, notes: notes[at].join("~"), can_begin_row: false })
   }
 
@@ -68,18 +81,40 @@ fn flagged(typed: Str) -> Part {
   Part { items: typed.words().map(word => Item { text: "{word} " }), is_flagged: true }
 }
 
-fn part_for(half: Half, melody: pattern.Melody) -> Part {
-  sung = half.syllables else return flagged(half.typed)
-  starts = fitting.fit(melody, sung.map(syllable => syllable.marks)) else return flagged(half.typed)
-  pointed(melody, sung, starts)
+fn part_for(stretch: Stretch, melody: pattern.Melody, intonation: [Text] = []) -> Part {
+  sung = stretch.syllables else return flagged(stretch.typed)
+  marks = sung.map(syllable => syllable.marks)
+  first_placed = marks.find_where(given => given.placement is not none) else intonation.size
+  count = if first_placed < intonation.size { 0 } else { intonation.size }
+  if count >= sung.size { return flagged(stretch.typed) }
+
+  starts = fitting.fit(melody, marks[count..]) else return flagged(stretch.typed)
+  pointed(melody, sung, List.filled(count, Size(0)) + starts, intonation[..count])
 }
 
-fn parts_for(psalm: Psalm, verse: Verse) -> List<Part> {
-  [first, second] = verse.halves else return [flagged(verse.typed())]
-  var parts: List<Part> = [part_for(first, psalm.melodies[0]), part_for(second, psalm.melodies[1])]
-  edit items = parts[0].items
+fn closed_by(sign: Str, take part: Part) -> Part {
+  var items = take part.items
   if edit items.last() is some(last) { last.text = "{last.text.trim_end()} " }
-  items.push(Item { text: "*", can_begin_row: items.is_empty() })
+  items.push(Item { text: sign, can_begin_row: items.is_empty() })
+  Part { items, is_flagged: part.is_flagged }
+}
+
+fn parts_for(psalm: Psalm, verse: Verse, intonation: [Text]) -> List<Part> {
+  [first, second] = verse.halves else return [flagged(verse.typed())]
+  var parts: List<Part> = match first.stretches {
+    [only] => [closed_by("*", part_for(only, psalm.melodies[0], intonation))]
+    [before, after] if psalm.flex is some(flex) => [
+      closed_by("†", part_for(before, flex, intonation)),
+      closed_by("*", part_for(after, psalm.melodies[0])),
+    ]
+    else => [closed_by("*", flagged(first.typed()))]
+  }
+
+  parts.push(match second.stretches {
+    [only] => part_for(only, psalm.melodies[1])
+    else => flagged(second.typed())
+  })
+
   parts
 }
 
@@ -149,17 +184,22 @@ fn Reader.read_part(edit self, label: Str, part: Part) {
 // Fails the test unless `printed` is a true copy of the psalm. Returns how many flags it has.
 pub fn proofread(printed: Str, psalm: Psalm, width: Int) -> Int {
   var reader = Reader { rows: printed.lines().map(row => Text(row)), width }
-  var group = "A", flags = 0
+  var group = "A", flags = 0, is_opening = true
   for entry in psalm.entries {
     match entry {
-      :heading(text) => expect reader.row() == text
+      :heading(text) => {
+        expect reader.row() == text
+        is_opening = true
+      }
       :verse(verse) => {
-        for at, part in parts_for(psalm, verse) {
+        steps = if is_opening or psalm.is_canticle { psalm.intonation.size } else { 0 }
+        for at, part in parts_for(psalm, verse, psalm.intonation[..steps]) {
           reader.read_part(if at == 0 { "{group} {verse.number}".trim_end() } else { "" }, part)
           if part.is_flagged { flags += 1 }
         }
 
         group = if group == "A" { "B" } else { "A" }
+        is_opening = false
       }
     }
 

@@ -12,7 +12,7 @@ test "a drawn psalm's copy has just its words, each under its own notes, at any 
   for _ in 0..5 {
     given = drawn.psalm_from(edit rng)
     chant = pattern.parse(input.read_lines(given.pattern_file()))
-    entries = psalm.point(input.read_lines(given.verses_file()), chant, list)
+    entries = psalm.point(input.read_lines(given.verses_file()), chant, list, given.is_canticle)
     for width in [1, 2 + rng.below(40), 40 + rng.below(60), Int.max_value()] {
       _ = proofreader.proofread(render(entries, width), given, width)
     }

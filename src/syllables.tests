@@ -45,9 +45,9 @@ test "a drawn half-line is divided into the syllables that it was made from" (se
   list = syllable_list.parse(input.read_lines(drawn.list))
   for entry in drawn.psalm_from(edit rng).entries {
     :verse(verse) = entry else continue
-    for half in verse.halves {
-      found = (some(divide(marked_text.parse(half.typed), list))) catch _ { none }
-      expect found == half.syllables
+    for stretch in verse.halves.flat_map(half => half.stretches) {
+      found = (some(divide(marked_text.parse(stretch.typed), list))) catch _ { none }
+      expect found == stretch.syllables
     }
   }
 }
