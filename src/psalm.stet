@@ -142,6 +142,17 @@ fn point_verse(
 ) -> Verse {
   claim is_verse_of(result, line, chant, list, intonation) and result.group == group
 
+  // The choir never starts an intonation in the middle of a verse, or breaks one off, and it goes
+  // without one only where the editor placed one of its syllables.
+  claim every at, part in result.parts {
+    if part is :pointed(half) {
+      first = half.syllables.first_items(intonation.size)
+      (at == 0 and half.steps == intonation)
+        or (half.steps.is_empty()
+          and (at > 0 or first.any(syllable => syllable.marks.placement is not none)))
+    }
+  }
+
   (number, text) = split_number(line.text)
   parts: List<Part> = match text.split('*').list() {
     [first, second] => {
