@@ -16,6 +16,7 @@ The copy needs a fixed-width font, and begins like this:
            therefore can | I lack noth-ing.
 
 - `--width N` wraps the verses at N columns, in place of 80.
+- `--canticle` sings the intonation in every verse. It exits with 2 if the pattern has none.
 - `--unlisted` prints just the words that the syllable list lacks, for you to hyphenate and add. It passes over a half-line whose marks can't be read, says where and why on standard error, and then exits with 1. Otherwise it exits with 0, however many words it prints.
 
 A half-line that can't fit is printed as you typed it, under `!!` and the reason. The exit code is then 1. It's 2 if a file or an option can't be used, and 3 if the copy couldn't be written.
@@ -30,6 +31,7 @@ All are UTF-8 text, with ordinary line endings (LF or CR LF).
 | Mark | Meaning |
 |-|-|
 | `*` | The first half ends here. |
+| `†` | The flex ends here, if the pattern has one. |
 | `con^vert` | This syllable is stressed. Only the stresses near an ending matter. |
 | `bless/ed`, `/blessed` | Divide the word only here, whatever the list says. |
 | `\| thy` | Leave the reciting note here: this syllable takes the ending's first note. |
@@ -56,12 +58,51 @@ A mark goes before its syllable, as in `loving-^kindness`. Any but a `|` flags i
 
 The program works backward from the last syllable. Among the notes that leave the rest singable, each syllable takes an accented note if it can, a spare note only if it must, and otherwise the latest.
 
+## The intonation and the flex
+A pattern may have either of two more lines, once each and in any order:
+
+    intonation: g a
+    flex:       c | ^c (a) ~a
+
+With these verses:
+
+    # Psalm 117
+    1 O praise the ^Lord, all ye ^heathen; * ^praise him, all ye ^nations.
+    2 For his merciful ^kindness † is ever more and more to^wards us; * and the truth of the Lord endureth for ^ever.
+
+this command:
+
+    tmp/main examples/psalm-117.txt --syllables examples/syllables.txt --pattern examples/tone-8-full.txt
+
+prints this, and then the key:
+
+    Psalm 117
+
+         g a      c                | ^d  c
+    A 1  O praise the Lord, all ye | hea-then; *
+           c           | b   c  ^a g
+           praise him, | all ye na-tions.
+
+         c                | ^c   a
+    B 2  For his merciful | kind-ness †
+         c                         | ^d    c
+         is ever more and more to- | wards us; *
+           c                                | b   c   ^a g
+           and the truth of the Lord endur- | eth for ev-er.
+
+**The intonation** opens the file's first verse and the first after each heading, or every verse with `--canticle`. It has one or more steps, each a pitch or pitches joined by `~`, as in `f g~a`. Each step takes one of the verse's first syllables, stressed or not, and the rest of that half-line is fitted as usual.
+
+A half-line that fits only without its intonation is flagged. To rescue it, place one of the syllables that the intonation would take, as in `O | ^praise him`, and the verse is sung with no intonation at all. Placements still count only the ending's notes.
+
+**The flex** is written like the other melodies, and needs the first half's reciting note. A `†` in the first half splits it: the words before it take the flex's melody, and the rest take the first. Each stretch counts as a half-line, so it has its own placements and is flagged alone. A first half with several `†`, or a second half with any, is flagged whole. If the pattern has no flex, `†` is just punctuation.
+
 ## What's proved
-The proofs begin once the three files have been read into lines, a word list and two melodies. So "typed" here means a line as it was read, with its spacing tidied and its invisible characters dropped. The proofs end with the notes that each syllable is to be shown with, before anything is laid out in columns. They're about runs that finish, and don't rule out a crash.
+The proofs begin once the three files have been read into lines, a word list and a pattern. So "typed" here means a line as it was read, with its spacing tidied and its invisible characters dropped. The proofs end with the notes that each syllable is to be shown with, before anything is laid out in columns. They're about runs that finish, and don't rule out a crash.
 
 **Verses**
 - The verses and headings keep their order, with none lost, and the verses are assigned to A and B in turn.
 - The text before a verse's `*` is pointed to the first melody, and the text after it to the second. A verse without exactly one `*` is flagged whole.
+- If the pattern has a flex, the text before a `†` in the first half is pointed to it instead, and each stretch is a half-line of its own. A first half with several `†`, or a second with any, is then flagged whole.
 - All that's set aside as a verse's number is a first word made of digits, dots and colons, and perhaps a final a, b or c.
 
 **Words and marks**
@@ -70,14 +111,19 @@ The proofs begin once the three files have been read into lines, a word list and
 - Each stress and placement goes to the syllable that has the next letter after it, and no syllable gets one that wasn't typed.
 - A `^`, `/` or `<…>` that's typed straight after a letter, or with only other marks between, never goes to another word.
 
-**The fit**
+**The intonation**
+- Only the first half-line of a verse that's due an intonation gets one. It gets every step, in order, one to a syllable from its first.
+- That half-line goes without just when it's flagged or one of those syllables is placed, and then it gets no step at all. No placed syllable is intoned.
+
+**The fit,** of all the syllables that aren't intoned
 - Each syllable is sung once and in order, and no plain or accented note is left out. Two syllables share a note of the ending only if both were placed there.
 - A syllable that starts on an accented note is marked as stressed, or was placed there.
 - Every placed syllable is on the notes that it was given.
 - A syllable of the ending is shown with those notes in order, apart from spare ones inside a placement, and then any slurred notes before the next syllable's. Every note of the ending but a spare one goes to some syllable in this way.
 
 **Flags**
-- A half-line is flagged only if its marks break a rule in NOTES.md, a `<…>` doesn't name notes, it has no words, a word with no slash isn't found in the list, or no assignment of its syllables to notes keeps the rules of the fit.
+- A half-line is flagged only if its marks break a rule in NOTES.md, a `<…>` doesn't name notes, it has no words, a word with no slash isn't found in the list, or no assignment of its syllables to notes, after any intonation that it has to sing, keeps the rules of the fit.
+- A half-line that can be read and divided is flagged for lack of room just when it fits without its intonation, but not with it.
 - A flagged half-line keeps the text that it was given.
 
 **`--unlisted`**
@@ -86,8 +132,8 @@ The proofs begin once the three files have been read into lines, a word list and
 ## What's only tested
 - Reading the three files, looking a word up in the list, and recognizing a heading or a verse's number. The proofs also take on trust where each character ends, with its accents, and which characters count as letters and apostrophes.
 - Which fit is chosen when there are several. It's compared with a model that tries them all.
-- Printing the copy. A test draws psalms, melodies and widths at random, and proofreads the result. Every word, digit, hyphen, verse number, heading and group letter has to be there in order, with nothing else. Each syllable's notes have to begin in its column, and a row may be too wide only if it can't be split.
-- The reasons given for flags, which words and half-lines `--unlisted` prints, and the exit codes.
+- Printing the copy. A test draws psalms, melodies, intonations, flexes and widths at random, and proofreads the result. Every word, digit, hyphen, `†`, verse number, heading and group letter has to be there in order, with nothing else. Each syllable's notes have to begin in its column, and a row may be too wide only if it can't be split.
+- The other reasons given for flags, the half-line that each is said to be in, which words and half-lines `--unlisted` prints, and the exit codes.
 
 ## What's checked as it runs
-- That a melody has one reciting note, an ending that begins with a plain or accented note, and no pitch that begins with `#`. A pattern that doesn't is refused.
+- That a melody has one reciting note, an ending that begins with a plain or accented note, and no pitch that begins with `#`. Likewise, that a flex has the first half's reciting note, and that an intonation has steps, made only of such pitches. A pattern that doesn't is refused.

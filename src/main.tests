@@ -743,3 +743,16 @@ test "the example psalm gives the example copy" with scenarios {
     expect run_command(arguments) == CommandResult { stdout: example_copy }
   })
 }
+
+const intoned_verses: [u8] = embed "../examples/psalm-117.txt"
+const intoned_tone: [u8] = embed "../examples/tone-8-full.txt"
+const intoned_copy: Str = embed "../examples/psalm-117-pointed.txt"
+
+test "the example of an intonation and a flex gives its copy" with scenarios {
+  with_verses("", () => {
+    write_file("verses", intoned_verses)
+    write_file("list", example_list)
+    write_file("tone", intoned_tone)
+    expect run_command(arguments) == CommandResult { stdout: intoned_copy }
+  })
+}
