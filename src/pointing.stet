@@ -87,8 +87,9 @@ pub fn point(typed: Str, melody: Melody, list: SyllableList, intonation: [Step] 
   is_placed = marks.first_items(intonation.size).any(syllable => syllable.placement is not none)
   steps = if is_placed { intonation[..0] } else { intonation }
   if steps.size <= marks.size and fitting.fit(melody, marks[steps.size..]) is some(starts) {
-    var intoned = divided
-    rest = intoned.split_off(steps.size)
+    intoned = copy divided[..steps.size]
+    var rest = divided
+    rest.remove_range(0, steps.size)
     return :pointed(Pointing { steps, intoned, melody, syllables: rest, starts })
   }
 
