@@ -26,3 +26,17 @@ code=0
 seq 25000 | sed 's/^/want/' | cmp - out
 seq 25000 | sed 's/.*/point: verses:&: first half: a mark has to come just before its syllable/' |
   cmp - err
+
+# A canticle with a flex in every verse, and then a verse with very many †s.
+printf 'intonation: g a\nflex: c | ^c (a) ~a\n' >> tone
+seq 25000 | sed 's/$/ The Lord is my ^shepherd † my ^Lord; * I ^shall not ^want./' > verses
+"$PROGRAM" verses -s list -p tone --canticle > out
+[ "$(grep -c '^  *g   a    c     | ^c   a$' out)" = 25000 ]
+[ "$(grep -c '  The Lord is my | shep-herd †$' out)" = 25000 ]
+
+{
+  seq 50000 | sed 's/.*/my ^want& †/' | tr '\n' ' '
+  echo '* I ^shall not ^want.'
+} > verses
+"$PROGRAM" verses -s list -p tone --unlisted > out
+seq 50000 | sed 's/^/want/' | cmp - out
