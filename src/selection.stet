@@ -1,0 +1,62 @@
+// Reads the LIST of --only, and chooses the lines that it keeps.
+import ./input { Line }
+import ./psalm
+
+// A whole number of any length. `digits` has no zeros at its start, so the longer of two numbers is
+// the larger.
+type Number { length: Size, digits: Text }
+
+Number is Ordered
+
+fn Number.parse(typed: Str) -> Number? {
+  if typed.is_empty() or not typed.bytes.all(byte => byte.is_digit()) { return none }
+  digits = typed.trim_start_chars("0")
+  Number { length: digits.size, digits }
+}
+
+// A number or a range in the LIST.
+pub type Item { typed: Text, first: Number, last: Number }
+
+pub data BadItem { message: Text }
+
+fn bad_item(typed: Str, reason: Str) -> BadItem {
+  BadItem { message: "--only: \"{typed}\" {reason}" }
+}
+
+fn parse_item(typed: Str) -> Item {
+  (start, end) = typed.cut('-')
+  (some(first), some(last)) = (Number.parse(start), Number.parse(end else start))
+    else fail bad_item(typed, "isn't a number or a range: write the list like 1-6,9,13-18")
+
+  if last < first { fail bad_item(typed, "runs backward") }
+  Item { typed, first, last }
+}
+
+pub fn parse(list: Str) -> List<Item> { list.split(',').map(typed => parse_item(typed)) }
+
+const separators = ascii_set_where(char => char is not '0'..='9')
+
+// Returns the last run of digits in a verse's number, so 4, 4., 4b and 23:4 are all verse 4.
+fn number_of(line: Line) -> Number? {
+  (label, _) = psalm.split_number(line.text)
+  Number.parse(try label.split_in(separators).last_where(run => not run.is_empty()))
+}
+
+fn Item.covers(self, number: Number) -> Bool { @first <= number and number <= @last }
+
+// A heading has no number, so it's never left out.
+pub fn leaves_out(items: [Item], line: Line) -> Bool {
+  number_of(line) is some(number) and not items.any(item => item.covers(number))
+}
+
+// Fails if an item covers no verse.
+pub fn kept_lines(items: [Item], lines: [Line]) -> List<Line> {
+  numbers = lines.filter_map(line => number_of(line))
+  for item in items {
+    if not numbers.any(number => item.covers(number)) {
+      fail bad_item(item.typed, "covers no verse of the file")
+    }
+  }
+
+  lines.filter(line => not leaves_out(items, line))
+}
