@@ -8,6 +8,7 @@ import system
 import ./input { Line, Mistake }
 import ./pattern
 import ./psalm { Flag }
+import ./selection { BadItem }
 import ./sheet
 import ./syllable_list
 
@@ -19,12 +20,16 @@ data Options {
   syllables: cli.File,  // the words, divided like shep-herd
   pattern: cli.File,    // the melody for each half of a verse, and any intonation or flex
   width: Width = 80,    // wrap the verses at N columns
+  only: cli.AnyText?,   // print only these verses, as in 1-6,13-18
   canticle: Bool,       // sing the intonation in every verse
   unlisted: Bool,       // print only the words that the syllable list lacks
 }
 
 Options is cli.Cli {
-  verses as "VERSES", syllables as "-s --syllables FILE", pattern as "-p --pattern FILE"
+  verses as "VERSES",
+  syllables as "-s --syllables FILE",
+  pattern as "-p --pattern FILE",
+  only as "--only LIST"
 }
 
 type Failure = bad_input(Text) | write_failed(Text)
@@ -39,9 +44,9 @@ fn locate(file: cli.File, line_number: Int?, message: Str) -> Text {
   }
 }
 
-fn load<T: Owned>(file: cli.File, parse: fn([Line]) -> T fails Mistake) -> T {
+fn load<T: Owned>(file: cli.File, parse: fn([Line]) -> T fails Mistake | BadItem) -> T {
   contents = io.read(file.path()) catch e { fail Failure.bad_input(e.unquoted()) }
-  parse(input.read_lines(contents)) catch mistake {
+  parse(input.read_lines(contents)) catch Mistake(mistake) {
     fail Failure.bad_input(locate(file, mistake.line_number, mistake.message))
   }
 }
@@ -60,6 +65,7 @@ fn report(file: cli.File, flags: [Flag]) -> u8 {
 }
 
 fn run(options: Options) -> u8 {
+  only = options.only.map(typed => selection.parse(typed.text()))
   chant = load(options.pattern, lines => pattern.parse(lines))
   if options.canticle and chant.intonation.is_empty() {
     message = "--canticle needs an intonation, but no line begins with \"intonation:\""
@@ -72,7 +78,8 @@ fn run(options: Options) -> u8 {
       fail Mistake { line_number: none, message: "there are no verses" }
     }
 
-    psalm.point(lines, chant, list, is_canticle: options.canticle)
+    items = only else return psalm.point(lines, chant, list, options.canticle)
+    psalm.point(selection.kept_lines(items, lines), chant, list, options.canticle)
   })
 
   if options.unlisted {
@@ -89,11 +96,11 @@ fn main() -> u8 {
   options = cli.read<Options>("point") catch e { return cli.report(e) }
   run(options) catch failure {
     match failure {
-      :bad_input(message) => {
+      Failure(:bad_input(message)) | BadItem { message } => {
         print_error(message)
         2
       }
-      :write_failed(message) => {
+      Failure(:write_failed(message)) => {
         print_error(message)
         3
       }

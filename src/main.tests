@@ -220,7 +220,7 @@ test "a half with a † too many is flagged whole, unless there's no flex" with 
 const praise_list = """
   the Lord is my shep-herd there-fore can I lack noth-ing O praise him all ye na-tions peo-ple for
   he hath re-gard-ed re-mem-ber-ing his mer-cy hol-pen ser-vant Is-ra-el as prom-ised ev-er and
-  ho-ly name soul doth mag-ni-fy Da-vid re-mem-ber trou-ble good
+  ho-ly name soul doth mag-ni-fy Da-vid re-mem-ber trou-ble good glo-ry be to Fa-ther Son Ghost
   """
 const full_tone = "intonation: g a\n{flex_tone}"
 
@@ -432,6 +432,200 @@ test "--unlisted names the flex, and reads a second half that has a †" with sc
   with_verses("", () => {
     expect run_with(verses, full_tone, " --unlisted")
       == CommandResult { exit_code: 1, stdout: "heathen\nkindreds\n", stderr }
+  })
+}
+
+const psalm_and_gloria = """
+  # Psalm
+  1 The ^Lord is my ^shepherd; * therefore can I lack ^nothing.
+  2 O praise the Lord, all ye ^nations; * praise him, all ye ^people.
+  3 My soul doth magnify the ^Lord, * and holy is his ^Name.
+  4 He remembering his ^mercy † hath holpen his servant ^Israel; * as he promised for ^ever.
+  5 O Lord, remember ^David, * remember all his ^trouble.
+  6 For the Lord is ^good, * and his mercy is for ^ever.
+  Glory be to the Father, and to the ^Son, * and to the Holy ^Ghost.
+  """
+
+test "--only keeps the file's order, with its heading and its Gloria" with scenarios {
+  expected = """
+    Psalm
+
+         g   a    c     | ^d   c
+    A 1  The Lord is my | shep-herd; *
+           c             | b c    ^a   g
+           therefore can | I lack noth-ing.
+
+         c                         | ^d c
+    B 2  O praise the Lord, all ye | na-tions; *
+           c           | b   c  ^a  g
+           praise him, | all ye peo-ple.
+
+         c                | ^d c
+    A 5  O Lord, remember | Da-vid, *
+           c        | b   c   ^a   g
+           remember | all his trou-ble.
+
+         c               | ^d~c
+    B 6  For the Lord is | good, *
+           c             | b  c   ^a g
+           and his mercy | is for ev-er.
+
+         c                                  | ^d~c
+    A    Glory be to the Father, and to the | Son, *
+           c          | b  c  ^a~g
+           and to the | Ho-ly Ghost.
+    """
+  with_verses("", () => {
+    expect run_with(psalm_and_gloria, full_tone, " --only 5-9,1-2,2")
+      == CommandResult { stdout: expected + key }
+  })
+}
+
+test "the first verse that's kept is intoned" with scenarios {
+  expected = """
+    Psalm
+
+         g  a    c                | ^d~c
+    A 3  My soul doth magnify the | Lord, *
+           c        | b  c   ^a~g
+           and holy | is his Name.
+
+         c                  | ^c  a
+    B 4  He remembering his | mer-cy †
+         c                       | ^d (c) c
+         hath holpen his servant | Is-ra- el; *
+           c           | b    c   ^a g
+           as he prom- | ised for ev-er.
+
+         c                                  | ^d~c
+    A    Glory be to the Father, and to the | Son, *
+           c          | b  c  ^a~g
+           and to the | Ho-ly Ghost.
+    """
+  with_verses("", () => {
+    expect run_with(psalm_and_gloria, full_tone, " --only 3-4")
+      == CommandResult { stdout: expected + key }
+  })
+}
+
+test "--only keeps a number in every psalm, and --canticle intones all that it keeps"
+    with scenarios {
+  verses = """
+    # Psalm 23
+    23:3 The ^Lord is my ^shepherd; * therefore can I lack ^nothing.
+    23:4 O praise the Lord, all ye ^nations; * praise him, all ye ^people.
+    23:5 O Lord, remember ^David, * remember all his ^trouble.
+    23:6 For the Lord is ^good, * and his mercy is for ^ever.
+    # Canticle
+    4a My soul doth magnify the ^Lord, * and holy is his ^Name.
+    4b He remembering his ^mercy † hath holpen his servant ^Israel; * as he promised for ^ever.
+    5. O Lord, remember ^David, * remember all his ^trouble.
+    """
+  expected = """
+    Psalm 23
+
+            g   a    c     | ^d   c
+    A 23:3  The Lord is my | shep-herd; *
+              c             | b c    ^a   g
+              therefore can | I lack noth-ing.
+
+            g a      c                | ^d c
+    B 23:4  O praise the Lord, all ye | na-tions; *
+              c           | b   c  ^a  g
+              praise him, | all ye peo-ple.
+
+    Canticle
+
+            g  a    c                | ^d~c
+    A 4a    My soul doth magnify the | Lord, *
+              c        | b  c   ^a~g
+              and holy | is his Name.
+
+            g  a  c             | ^c  a
+    B 4b    He re-membering his | mer-cy †
+            c                       | ^d (c) c
+            hath holpen his servant | Is-ra- el; *
+              c           | b    c   ^a g
+              as he prom- | ised for ev-er.
+    """
+  with_verses("", () => {
+    expect run_with(verses, full_tone, " --only 3-4 --canticle")
+      == CommandResult { stdout: expected + key }
+  })
+}
+
+test "a verse that's left out is never flagged, and doesn't widen the margin" with scenarios {
+  verses = """
+    7 The ^Lord is my ^shepherd; * therefore can I lack ^nothing.
+    8 O praise the Lord, all ye ^nations; * praise him, all ye ^people.
+    9 The Lord is my ^light * and my sal^vation.
+    10 O praise the ^Lord.
+    """
+  expected = """
+         c              | ^d   c
+    A 7  The Lord is my | shep-herd; *
+           c             | b c    ^a   g
+           therefore can | I lack noth-ing.
+
+         c                         | ^d c
+    B 8  O praise the Lord, all ye | na-tions; *
+           c           | b   c  ^a  g
+           praise him, | all ye peo-ple.
+    """
+  with_verses("", () => {
+    expect run_with(verses, tone, " --only 7,8") == CommandResult { stdout: expected + key }
+  })
+}
+
+test "a kept verse is flagged under the file's own line number" with scenarios {
+  verses = """
+    1 The ^Lord is my ^shepherd; * therefore can I lack ^nothing.
+    2 O praise the Lord, all ye ^nations; * praise him, all ye ^people.
+    3 O ^praise him, * and holy is his ^Name.
+    4 For the Lord is ^good, * and his mercy is for ^ever.
+    """
+  expected = """
+         !! there isn't room for both the intonation and the ending
+    A 3  O ^praise him, *
+           c        | b  c   ^a~g
+           and holy | is his Name.
+
+         c               | ^d~c
+    B 4  For the Lord is | good, *
+           c             | b  c   ^a g
+           and his mercy | is for ev-er.
+    """
+  stderr = "point: verses:3: first half: there isn't room for both the intonation and the ending\n"
+  with_verses("", () => {
+    expect run_with(verses, full_tone, " --only 3-4")
+      == CommandResult { exit_code: 1, stdout: expected + key, stderr }
+  })
+}
+
+test "--unlisted doesn't read a verse that's left out" with scenarios {
+  verses = """
+    1 The Lord is my ^light * and my sal^vation.
+    2 O praise the Lord^ * for ^ever.
+    3 The Lord is my ^rock * and holy is his ^Name.
+    4 For the Lord is ^good, * and his mercy is for ^ever.
+    """
+  with_verses("", () => {
+    expect run_with(verses, tone, " --only 3-4 --unlisted") == CommandResult { stdout: "rock\n" }
+  })
+}
+
+test "a bad item of --only is quoted, and nothing is printed" with scenarios {
+  bad_form = "isn't a number or a range: write the list like 1-6,9,13-18"
+  (typed, message) = each(
+    ("1-2,13-18", Text("\"13-18\" covers no verse of the file")),
+    ("1-2,6-5", "\"6-5\" runs backward"),
+    ("'1, 2'", "\" 2\" {bad_form}"),
+    ("-x,1", "\"-x\" {bad_form}"),
+    ("''", "\"\" {bad_form}"),
+  )
+  with_verses("", () => {
+    expect run_with(psalm_and_gloria, full_tone, " --only {typed}{each("", " --unlisted")}")
+      == refused("--only: {message}")
   })
 }
 
