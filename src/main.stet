@@ -79,7 +79,8 @@ fn run(options: Options) -> u8 {
     }
 
     items = only else return psalm.point(lines, chant, list, options.canticle)
-    psalm.point(selection.kept_lines(items, lines), chant, list, options.canticle)
+    kept = selection.kept_lines(items, lines)
+    psalm.point(kept, chant, list, options.canticle, selection.first_group(items, lines))
   })
 
   if options.unlisted {

@@ -614,6 +614,25 @@ test "--unlisted doesn't read a verse that's left out" with scenarios {
   })
 }
 
+// Returns the group and any number of each verse in a copy.
+fn labels(printed: Str) -> Text {
+  rows = printed.lines().filter(row => row.starts_with("A ") or row.starts_with("B "))
+  rows.map(row => row.cut_text("  ").0).join(", ")
+}
+
+test "the first kept verse has its group from the full copy, and then the groups take turns"
+    with scenarios {
+  (typed, expected) = each(
+    ("1,3", "A 1, B 3, A"),
+    ("2-3", "B 2, A 3, B"),
+    ("2,4,6", "B 2, A 4, B 6, A"),
+    ("2,5-6", "B 2, A 5, B 6, A"),
+  )
+  with_verses("", () => {
+    expect labels(run_with(psalm_and_gloria, full_tone, " --only {typed}").stdout) == expected
+  })
+}
+
 test "a bad item of --only is quoted, and nothing is printed" with scenarios {
   bad_form = "isn't a number or a range: write the list like 1-6,9,13-18"
   (typed, message) = each(

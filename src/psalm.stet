@@ -170,11 +170,11 @@ spec fn groups_of(entries: [Entry]) -> [Group] {
   entries.filter_map(entry => if entry is :verse(verse) { some(verse.group) } else { none })
 }
 
-spec fn take_turns(groups: [Group]) -> Bool {
-  every at in 0..groups.size { (groups[at] == :a) == (at % 2 == 0) }
+spec fn take_turns(groups: [Group], first: Group) -> Bool {
+  every at in 0..groups.size { (groups[at] == first) == (at % 2 == 0) }
 }
 
-// The file's first verse is due the intonation, and so is the first after each heading. In a
+// The first verse is due the intonation, and so is the first after each heading. In a
 // canticle, every verse is.
 spec fn intonation_due(lines: [Line], at: Int, chant: Pattern, is_canticle: Bool) -> [Step] {
   is_due = is_canticle or (lines.get(at - 1)?.is_comment() else true)
@@ -186,6 +186,7 @@ pub fn point(
   chant: Pattern,
   list: SyllableList,
   is_canticle: Bool = false,
+  first_group: Group = :a,
 ) -> List<Entry> {
   // No line is lost, and the verses keep their order.
   claim result.size == lines.size
@@ -203,12 +204,13 @@ pub fn point(
     }
   }
 
-  // Group A begins, and neither a heading nor a flag changes whose turn it is.
-  claim take_turns(groups_of(result))
+  // Neither a heading nor a flag changes whose turn it is.
+  claim take_turns(groups_of(result), first_group)
 
-  var entries = List<Entry>(), group = Group.a
+  var entries = List<Entry>(), group = first_group
   for at, line in lines {
-    invariant take_turns(groups_of(entries)) and (group == :a) == (groups_of(entries).size % 2 == 0)
+    invariant take_turns(groups_of(entries), first_group)
+    invariant (group == first_group) == (groups_of(entries).size % 2 == 0)
 
     if line.is_comment() {
       entries.push(:heading(line.text.trim_prefix("#").trim()))

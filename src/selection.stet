@@ -1,6 +1,6 @@
 // Reads the LIST of --only, and chooses the lines that it keeps.
 import ./input { Line }
-import ./psalm
+import ./psalm { Group }
 
 // A whole number of any length. `digits` has no zeros at its start, so the longer of two numbers is
 // the larger.
@@ -59,4 +59,17 @@ pub fn kept_lines(items: [Item], lines: [Line]) -> List<Line> {
   }
 
   lines.filter(line => not leaves_out(items, line))
+}
+
+// Returns the group that the first kept verse has in the full copy. The later ones can't all keep
+// theirs, since one group would then sing both sides of a gap of one verse.
+pub fn first_group(items: [Item], lines: [Line]) -> Group {
+  var group = Group.a
+  for line in lines {
+    if line.is_comment() { continue }
+    if not leaves_out(items, line) { break }
+    group = if group == :a { :b } else { :a }
+  }
+
+  group
 }
