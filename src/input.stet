@@ -26,23 +26,26 @@ fn visible(typed: Str) -> Text {
   text
 }
 
+pub fn none_left_out(_line: Line) -> Bool { false }
+
 // Returns the lines that aren't blank, with one space between their words and none at the ends.
-pub fn read_lines(contents: [u8]) -> List<Line> {
+// A line that's left out may have characters that can't be printed.
+pub fn read_lines(contents: [u8], is_left_out: fn(Line) -> Bool = none_left_out) -> List<Line> {
   var lines = List<Line>(), number = 0
   for bytes in contents.split('\n') {
     number += 1
-    typed = bytes.utf8()
-      else fail Mistake { line_number: number, message: "this line isn't UTF-8 text" }
-
-    text = visible(typed)
+    decoded = bytes.utf8()
+    text = if decoded is some(typed) { visible(typed) } else { visible(bytes.utf8_lossy()) }
     line = Line { number, text: unicode.words(text).join(" ") }
+    if decoded is none and not is_left_out(line) { fail line.mistake("this line isn't UTF-8 text") }
 
-    // It could part two verses, or just the halves of one, so either reading would be a guess.
+    // It could part two verses, or just the halves of one, so either reading would be a guess. Even
+    // in a line that's left out, a verse that's kept could come after it.
     if unicode.trim(text).chars.any(char => is_line_break(char)) {
       fail line.mistake("this line has an unusual line break in it: retype it with Enter")
     }
 
-    if line.text.chars.any(char => char.is_unsafe_to_print()) {
+    if line.text.chars.any(char => char.is_unsafe_to_print()) and not is_left_out(line) {
       fail line.mistake("this line has a control character or a text direction mark")
     }
 

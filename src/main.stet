@@ -44,9 +44,13 @@ fn locate(file: cli.File, line_number: Int?, message: Str) -> Text {
   }
 }
 
-fn load<T: Owned>(file: cli.File, parse: fn([Line]) -> T fails Mistake | BadItem) -> T {
+fn load<T: Owned>(
+  file: cli.File,
+  parse: fn([Line]) -> T fails Mistake | BadItem,
+  is_left_out: fn(Line) -> Bool = input.none_left_out,
+) -> T {
   contents = io.read(file.path()) catch e { fail Failure.bad_input(e.unquoted()) }
-  parse(input.read_lines(contents)) catch Mistake(mistake) {
+  parse(input.read_lines(contents, is_left_out)) catch Mistake(mistake) {
     fail Failure.bad_input(locate(file, mistake.line_number, mistake.message))
   }
 }
@@ -73,15 +77,19 @@ fn run(options: Options) -> u8 {
   }
 
   list = load(options.syllables, lines => syllable_list.parse(lines))
-  entries = load(options.verses, lines => {
-    if lines.all(line => line.is_comment()) {
-      fail Mistake { line_number: none, message: "there are no verses" }
-    }
+  entries = load(
+    options.verses,
+    lines => {
+      if lines.all(line => line.is_comment()) {
+        fail Mistake { line_number: none, message: "there are no verses" }
+      }
 
-    items = only else return psalm.point(lines, chant, list, options.canticle)
-    kept = selection.kept_lines(items, lines)
-    psalm.point(kept, chant, list, options.canticle, selection.first_group(items, lines))
-  })
+      items = only else return psalm.point(lines, chant, list, options.canticle)
+      kept = selection.kept_lines(items, lines)
+      psalm.point(kept, chant, list, options.canticle, selection.first_group(items, lines))
+    },
+    is_left_out: line => only is some(items) and selection.leaves_out(items, line),
+  )
 
   if options.unlisted {
     (unlisted, passed_over) = psalm.unlisted_words(entries, chant, list)

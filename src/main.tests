@@ -633,6 +633,35 @@ test "the first kept verse has its group from the full copy, and then the groups
   })
 }
 
+test "a character that can't be printed does no harm in a verse that's left out" with scenarios {
+  (byte, reason) = each(
+    (u8(0xe9), "this line isn't UTF-8 text"),
+    (0x1b, "this line has a control character or a text direction mark"),
+  )
+  verse = "my ^soul * I shall not ^want"
+  with_verses("1 {verse}", () => {
+    alone = run_command(arguments)
+    write_file("verses", concat(["1 {verse}\n2 my", [byte], " {verse}"]))
+    expect run_command("{arguments} --only 1") == alone
+    expect run_command("{arguments} --only 1 --unlisted") == CommandResult {}
+    expect run_command("{arguments} --only 2") == refused("verses:2: {reason}")
+    expect run_command(arguments) == refused("verses:2: {reason}")
+
+    // With the character in its number, there's no telling which verse it is.
+    write_file("verses", concat(["1 {verse}\n2", [byte], " {verse}"]))
+    expect run_command("{arguments} --only 1") == refused("verses:2: {reason}")
+  })
+}
+
+test "a word processor's line break doesn't hide a kept verse in one that's left out"
+    with scenarios {
+  verse = "my ^soul * I shall not ^want"
+  with_verses("1 {verse}\u{2028}2 {verse}\n3 {verse}", () => {
+    expect run_command("{arguments} --only 2-3")
+      == refused("verses:1: this line has an unusual line break in it: retype it with Enter")
+  })
+}
+
 test "a bad item of --only is quoted, and nothing is printed" with scenarios {
   bad_form = "isn't a number or a range: write the list like 1-6,9,13-18"
   (typed, message) = each(
