@@ -692,6 +692,71 @@ test "a drawn psalm gets a true copy, and each of its flags is reported" (seed: 
   })
 }
 
+// Numbers a drawn psalm's verses from 1 to 12, in any order and style, and returns each entry's
+// number.
+fn renumber(edit rng: random.Rng, edit given: drawn.Psalm) -> List<Int?> {
+  var numbers = List<Int?>()
+  for edit entry in given.entries {
+    if edit entry is :verse(verse) and not verse.number.is_empty() {
+      number = 1 + rng.below(12)
+      styles: List<Text> = ["{number}", "{number}.", "{number}b", "{1 + rng.below(12)}:{number}"]
+      verse.number = styles[rng.below(styles.size)]
+      numbers.push(number)
+    } else {
+      numbers.push(none)
+    }
+  }
+
+  numbers
+}
+
+test "--only gives a true copy of a drawn psalm's kept verses, and reports only those" (seed: u64)
+    with scenarios {
+  var rng = random.new(seed), given = drawn.psalm_from(edit rng)
+  numbers = renumber(edit rng, edit given)
+  present = numbers.filter_map(number => number)
+  if present.is_empty() { return }
+
+  var items = List<Text>(), appointed = Set<Int>()
+  for _ in 0..=rng.below(3) {
+    number = present[rng.below(present.size)]
+    (first, last) = (number - rng.below(2), number + rng.below(3))
+    items.push(if first == last { "{first}" } else { "{first}-{last}" })
+    for covered in first..=last { appointed.add(covered) }
+  }
+
+  // In `blanked`, the verses that are left out are blank lines, so the others keep their places.
+  var kept = drawn.Psalm { ..given, entries: [] }, blanked = "", groups = List<Text>(), turn = 0
+  for at, line in given.verses_file().lines() {
+    is_verse = given.entries[at] is :verse(_)
+    if numbers[at].map(number => appointed.has(number)) else true {
+      kept.entries.push(given.entries[at])
+      blanked.add(line)
+      if is_verse {
+        groups.push(if turn % 2 == 0 { "A" } else { "B" })
+      }
+    }
+
+    blanked.add("\n")
+    if is_verse { turn += 1 }
+  }
+
+  width = 1 + rng.below(100)
+  command = "{arguments} --width {width}{given.options()}"
+  with_verses(given.verses_file(), () => {
+    write_file("list", drawn.list)
+    write_file("tone", given.pattern_file())
+    outcome = run_command("{command} --only {items.join(",")}")
+    unlisted = run_command("{command} --only {items.join(",")} --unlisted")
+    flags = proofreader.proofread(outcome.stdout, kept, width, first_group: groups[0])
+    expect outcome.exit_code == if flags > 0 { 1 } else { 0 }
+
+    write_file("verses", blanked)
+    expect outcome.stderr == run_command(command).stderr
+    expect unlisted == run_command("{command} --unlisted")
+  })
+}
+
 // Points a drawn psalm, after passing each of its three files through `retype`.
 fn point_retyped(given: drawn.Psalm, retype: fn(Str) -> Text) -> CommandResult {
   write_file("verses", retype(given.verses_file()))

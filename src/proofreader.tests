@@ -182,9 +182,9 @@ fn Reader.read_part(edit self, label: Str, part: Part) {
 }
 
 // Fails the test unless `printed` is a true copy of the psalm. Returns how many flags it has.
-pub fn proofread(printed: Str, psalm: Psalm, width: Int) -> Int {
+pub fn proofread(printed: Str, psalm: Psalm, width: Int, first_group: Str = "A") -> Int {
   var reader = Reader { rows: printed.lines().map(row => Text(row)), width }
-  var group = "A", flags = 0, is_opening = true
+  var group = first_group, flags = 0, is_opening = true
   for entry in psalm.entries {
     match entry {
       :heading(text) => {
