@@ -44,13 +44,39 @@ fn number_of(line: Line) -> Number? {
 
 fn Item.covers(self, number: Number) -> Bool { @first <= number and number <= @last }
 
+spec fn is_covered_by(line: Line, item: Item) -> Bool {
+  number_of(line) is some(number) and not (number < item.first or item.last < number)
+}
+
+spec fn is_kept(line: Line, items: [Item]) -> Bool {
+  line.is_comment() or number_of(line) is none or any item in items { is_covered_by(line, item) }
+}
+
 // A heading has no number, so it's never left out.
 pub fn leaves_out(items: [Item], line: Line) -> Bool {
+  claim result == not is_kept(line, items)
+
   number_of(line) is some(number) and not items.any(item => item.covers(number))
 }
 
-// Fails if an item covers no verse.
 pub fn kept_lines(items: [Item], lines: [Line]) -> List<Line> {
+  claim succeeds == every item in items {
+    any line in lines { is_covered_by(line, item) }
+  }
+
+  claim if succeeds { result == lines.filter(line => is_kept(line, items)) }
+
+  // No list costs the choir a heading or the Gloria, or leaves it with nothing to sing.
+  claim if succeeds {
+    every line in lines {
+      if line.is_comment() or psalm.split_number(line.text).0.is_empty() { result.has(line) }
+    }
+  }
+
+  claim if succeeds and not items.is_empty() {
+    any line in result { not line.is_comment() }
+  }
+
   numbers = lines.filter_map(line => number_of(line))
   for item in items {
     if not numbers.any(number => item.covers(number)) {
@@ -58,14 +84,28 @@ pub fn kept_lines(items: [Item], lines: [Line]) -> List<Line> {
     }
   }
 
-  lines.filter(line => not leaves_out(items, line))
+  kept = lines.filter(line => not leaves_out(items, line))
+  prove if items.first() is some(item) {
+    lines.find_where(line => is_covered_by(line, item)) is some(at)
+      and not lines[at].is_comment()
+      and kept.has(lines[at])
+  }
+
+  kept
 }
 
 // Returns the group that the first kept verse has in the full copy. The later ones can't all keep
 // theirs, since one group would then sing both sides of a gap of one verse.
 pub fn first_group(items: [Item], lines: [Line]) -> Group {
+  claim if lines.find_where(line => not line.is_comment() and is_kept(line, items)) is some(at) {
+    (result == :a) == (lines[..at].count(line => not line.is_comment()) % 2 == 0)
+  }
+
   var group = Group.a
-  for line in lines {
+  for at, line in lines {
+    invariant every done in 0..at { lines[done].is_comment() or not is_kept(lines[done], items) }
+    invariant (group == :a) == (lines[..at].count(done => not done.is_comment()) % 2 == 0)
+
     if line.is_comment() { continue }
     if not leaves_out(items, line) { break }
     group = if group == :a { :b } else { :a }
