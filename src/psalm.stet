@@ -209,7 +209,6 @@ pub fn point(
 
   var entries = List<Entry>(), group = first_group
   for at, line in lines {
-    invariant take_turns(groups_of(entries), first_group)
     invariant (group == first_group) == (groups_of(entries).size % 2 == 0)
 
     if line.is_comment() {

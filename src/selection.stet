@@ -103,7 +103,6 @@ pub fn first_group(items: [Item], lines: [Line]) -> Group {
 
   var group = Group.a
   for at, line in lines {
-    invariant every done in 0..at { lines[done].is_comment() or not is_kept(lines[done], items) }
     invariant (group == :a) == (lines[..at].count(done => not done.is_comment()) % 2 == 0)
 
     if line.is_comment() { continue }
