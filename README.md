@@ -16,6 +16,7 @@ The copy needs a fixed-width font, and begins like this:
            therefore can | I lack noth-ing.
 
 - `--width N` wraps the verses at N columns, in place of 80.
+- `--only LIST` prints just some of the verses, as in `--only 1-6,13-18`. See [Part of a psalm](#part-of-a-psalm).
 - `--canticle` sings the intonation in every verse. It exits with 2 if the pattern has none.
 - `--unlisted` prints just the words that the syllable list lacks, for you to hyphenate and add. It passes over a half-line whose marks can't be read, says where and why on standard error, and then exits with 1. Otherwise it exits with 0, however many words it prints.
 
@@ -96,11 +97,50 @@ A half-line that fits only without its intonation is flagged. To rescue it, plac
 
 **The flex** is written like the other melodies, and needs the first half's reciting note. A `†` in the first half splits it: the words before it take the flex's melody, and the rest take the first. Each stretch counts as a half-line, so it has its own placements and is flagged alone. A first half with several `†`, or a second half with any, is flagged whole. If the pattern has no flex, `†` is just punctuation.
 
+## Part of a psalm
+`--only` takes numbers, and ranges that include both ends, parted by commas with no spaces. They may overlap or come in any order. This command:
+
+    tmp/main examples/psalm-23.txt --syllables examples/syllables.txt --pattern examples/tone-8-full.txt --only 2,5-6
+
+prints this, and then the key:
+
+    Psalm 23
+
+         g  a     c                  | ^d  c
+    B 2  He shall feed me in a green | pas-ture, *
+           c                                | b    c  ^a  g
+           and lead me forth beside the wa- | ters of com-fort.
+
+         c                                                      | ^d   (c) c
+    A 5  Thou shalt prepare a table before me against them that | trou-ble me; *
+           c                                               | b     c  ^a~g
+           thou hast anointed my head with oil, and my cup | shall be full.
+
+         c
+    B 6  But thy loving-kindness and mercy shall follow me all the days of my
+         | ^d~c
+         | life; *
+           c                                    | b    c   ^a g
+           and I will dwell in the house of the | Lord for ev-er.
+
+- A numbered verse is kept if the list covers its number, in every psalm of the file. The last run of digits counts, so `4`, `4.`, `4b` and `23:4` are all verse 4. Headings are always kept, and so are verses with no number, such as the Gloria.
+- The copy follows the file's order, and nothing marks a gap. Standard error still gives the file's own line numbers.
+- The first verse that's kept is due the intonation, and so is the first that's kept after each heading. `--canticle` intones all that are kept.
+- The first verse that's kept has the group that it has in the full copy, and the groups take turns from there. So after a gap, a verse may go to the other group, as in `--only 1,3`.
+- A verse that's left out is never flagged, and `--unlisted` doesn't read it.
+
+A list in any other form is refused, and so is a range that runs backward, or an item that covers no verse of the file. The item is quoted, nothing is printed, and the exit code is 2. A range may run past the last verse.
+
 ## What's proved
-The proofs begin once the three files have been read into lines, a word list and a pattern. So "typed" here means a line as it was read, with its spacing tidied and its invisible characters dropped. The proofs end with the notes that each syllable is to be shown with, before anything is laid out in columns. They're about runs that finish, and don't rule out a crash.
+The proofs begin once the three files have been read into lines, a word list and a pattern, and any `--only` into its items. So "typed" here means a line as it was read, with its spacing tidied and its invisible characters dropped. The proofs end with the notes that each syllable is to be shown with, before anything is laid out in columns. They're about runs that finish, and don't rule out a crash.
+
+**`--only`**
+- The lines that are kept are just the headings, the verses with no number and those whose number an item covers, in the file's order and once each. The rest of this section is about those lines.
+- A list that can be read is refused just when one of its items covers no verse. Otherwise at least one verse is kept.
+- The group that's chosen to begin is A just when an even number of verses come before the first that's kept.
 
 **Verses**
-- The verses and headings keep their order, with none lost, and the verses are assigned to A and B in turn.
+- The verses and headings keep their order, with none lost, and the verses are assigned to the two groups in turn.
 - The text before a verse's `*` is pointed to the first melody, and the text after it to the second. A verse without exactly one `*` is flagged whole.
 - If the pattern has a flex, the text before a `†` in the first half is pointed to it instead, and each stretch is a half-line of its own. A first half with several `†`, or a second with any, is then flagged whole.
 - All that's set aside as a verse's number is a first word made of digits, dots and colons, and perhaps a final a, b or c.
@@ -131,6 +171,7 @@ The proofs begin once the three files have been read into lines, a word list and
 
 ## What's only tested
 - Reading the three files, looking a word up in the list, and recognizing a heading or a verse's number. The proofs also take on trust where each character ends, with its accents, and which characters count as letters and apostrophes.
+- Reading the list of `--only`, finding a verse's last run of digits, and comparing two numbers. So is handing on the lines that are kept, and the group that begins, to be pointed. A test draws psalms and lists, and checks the copy, the flags and `--unlisted`.
 - Which fit is chosen when there are several. It's compared with a model that tries them all.
 - Printing the copy. A test draws psalms, melodies, intonations, flexes and widths at random, and proofreads the result. Every word, digit, hyphen, `†`, verse number, heading and group letter has to be there in order, with nothing else. Each syllable's notes have to begin in its column, and a row may be too wide only if it can't be split.
 - The other reasons given for flags, the half-line that each is said to be in, which words and half-lines `--unlisted` prints, and the exit codes.

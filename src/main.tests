@@ -1063,3 +1063,14 @@ test "the example of an intonation and a flex gives its copy" with scenarios {
     expect run_command(arguments) == CommandResult { stdout: intoned_copy }
   })
 }
+
+const excerpt_copy: Str = embed "../examples/psalm-23-only.txt"
+
+test "the example of --only gives its copy" with scenarios {
+  with_verses("", () => {
+    write_file("verses", example_verses)
+    write_file("list", example_list)
+    write_file("tone", intoned_tone)
+    expect run_command("{arguments} --only 2,5-6") == CommandResult { stdout: excerpt_copy }
+  })
+}
