@@ -10,6 +10,11 @@ seq 25000 | sed 's/$/ The ^Lord is my ^shepherd; * I ^shall not ^want./' > verse
 [ "$(grep -c '^A [0-9]*[13579]  *The Lord is my | shep-herd; \*$' out)" = 12500 ]
 [ "$(grep -c '^B [0-9]*[02468]  *The Lord is my | shep-herd; \*$' out)" = 12500 ]
 
+# --only names every odd verse, from the last to the first, and the groups still take turns.
+"$PROGRAM" verses -s list -p tone --only "$(seq 1 2 25000 | sort -rn | paste -sd, -)" > out
+seq 1 2 25000 | awk '{ print (NR % 2 ? "A" : "B"), $1 }' > expected
+awk '/^[AB] / { print $1, $2 }' out | cmp - expected
+
 {
   seq 50000 | sed 's/.*/the ^Lord is my ^shepherd,/' | tr '\n' ' '
   echo '* I ^shall not ^want.'
