@@ -132,38 +132,41 @@ prints this, and then the key:
 A list in any other form is refused, and so is a range that runs backward, or an item that covers no verse of the file. The item is quoted, nothing is printed, and the exit code is 2. A range may run past the last verse.
 
 ## What's proved
-The proofs begin once the three files have been read into lines, a word list and a pattern, and any `--only` into its items. So "typed" here means a line as it was read, with its spacing tidied and its invisible characters dropped. The proofs end with the notes that each syllable is to be shown with, before anything is laid out in columns. They're about runs that finish, and don't rule out a crash.
+The proofs cover choosing the verses and giving each syllable its notes. Reading the files and the options, and printing the copy and its flags, are [only tested](#whats-only-tested). So "typed" here means a line as it was read, with its spacing tidied and its invisible characters dropped. The proofs don't rule out a crash, or a run that never ends.
 
 **`--only`**
-- The lines that are kept are just the headings, the verses with no number and those whose number an item covers, in the file's order and once each. The rest of this section is about those lines.
-- A list that can be read is refused just when one of its items covers no verse. Otherwise at least one verse is kept.
-- The group that's chosen to begin is A just when an even number of verses come before the first that's kept.
+- It keeps the headings, the verses with no number, and the verses whose number you asked for. It keeps nothing else, and keeps each once, in the file's order. The rules below are about what's kept.
+- A list that's written correctly is refused if one of its numbers or ranges covers no verse. Otherwise it's accepted, and keeps at least one verse.
+- The group that's chosen to begin is the one that the first kept verse has in the full copy. Later verses may not keep theirs.
 
 **Verses**
 - The verses and headings keep their order, with none lost, and the verses are assigned to the two groups in turn.
 - The text before a verse's `*` is pointed to the first melody, and the text after it to the second. A verse without exactly one `*` is flagged whole.
 - If the pattern has a flex, the text before a `†` in the first half is pointed to it instead, and each stretch is a half-line of its own. A first half with several `†`, or a second with any, is then flagged whole.
-- All that's set aside as a verse's number is a first word made of digits, dots and colons, and perhaps a final a, b or c.
+- Only a first word made of the digits 0 to 9, dots and colons, and perhaps a final a, b or c, is taken for a verse's number. So a verse that begins with `4d`, `4)` or `⁴` has no number, and `--only` always keeps it.
 
 **Words and marks**
 - A pointed half-line's syllables add up to what was typed, less its marks and spare spaces.
-- Each word is divided at its slashes, or else where looking it up in the list says. No syllable is empty.
+- A word with slashes is divided before the next letter after each, so `ev/'ry` becomes `ev'-ry`. Any other word is divided as the list says. No syllable is empty.
 - Each stress and placement goes to the syllable that has the next letter after it, and no syllable gets one that wasn't typed.
-- A `^`, `/` or `<…>` that's typed straight after a letter, or with only other marks between, never goes to another word.
+- A `^`, `/` or `<…>` that's typed straight after a letter, or with only other marks between, never goes to another word. One that's typed after punctuation can, as in `sons'^—is`.
 
 **The intonation**
 - Only the first half-line of a verse that's due an intonation gets one. It gets every step, in order, one to a syllable from its first.
-- That half-line goes without just when it's flagged or one of those syllables is placed, and then it gets no step at all. No placed syllable is intoned.
+- The intonation is dropped, whole, if that half-line is flagged or you placed one of those syllables, and never otherwise.
 
 **The fit,** of all the syllables that aren't intoned
 - Each syllable is sung once and in order, and no plain or accented note is left out. Two syllables share a note of the ending only if both were placed there.
 - A syllable that starts on an accented note is marked as stressed, or was placed there.
 - Every placed syllable is on the notes that it was given.
-- A syllable of the ending is shown with those notes in order, apart from spare ones inside a placement, and then any slurred notes before the next syllable's. Every note of the ending but a spare one goes to some syllable in this way.
+- A syllable of the ending gets its own notes in order, and then any slurred notes that come before the next syllable's. A placement such as `<1-3>` skips the spare notes inside it. Only a spare note of the ending is ever left unsung.
 
 **Flags**
-- A half-line is flagged only if its marks break a rule in NOTES.md, a `<…>` doesn't name notes, it has no words, a word with no slash isn't found in the list, or no assignment of its syllables to notes, after any intonation that it has to sing, keeps the rules of the fit.
-- A half-line that can be read and divided is flagged for lack of room just when it fits without its intonation, but not with it.
+- Apart from the rules for `*` and `†` above, a half-line is flagged only if:
+  - its marks break a rule in NOTES.md, or a `<…>` doesn't name notes
+  - it has no words, or a word with no slash isn't found in the list
+  - or there's no way to fit it by the rules above, after any intonation that it has to sing.
+- If its marks and words are in order, it's flagged for lack of room when it fits without its intonation but not with it, and never otherwise.
 - A flagged half-line keeps the text that it was given.
 
 **`--unlisted`**
@@ -171,7 +174,7 @@ The proofs begin once the three files have been read into lines, a word list and
 
 ## What's only tested
 - Reading the three files, looking a word up in the list, and recognizing a heading or a verse's number. The proofs also take on trust where each character ends, with its accents, and which characters count as letters and apostrophes.
-- Reading the list of `--only`, finding a verse's last run of digits, and comparing two numbers. So is handing on the lines that are kept, and the group that begins, to be pointed. A test draws psalms and lists, and checks the copy, the flags and `--unlisted`.
+- Reading the list of `--only`, finding a verse's last run of digits, and comparing two numbers. Also, that the copy is made from the lines that were kept, and begins with the group that was chosen. A test draws psalms and lists, and checks the copy, the flags and `--unlisted`.
 - Which fit is chosen when there are several. It's compared with a model that tries them all.
 - Printing the copy. A test draws psalms, melodies, intonations, flexes and widths at random, and proofreads the result. Every word, digit, hyphen, `†`, verse number, heading and group letter has to be there in order, with nothing else. Each syllable's notes have to begin in its column, and a row may be too wide only if it can't be split.
 - The other reasons given for flags, the half-line that each is said to be in, which words and half-lines `--unlisted` prints, and the exit codes.
