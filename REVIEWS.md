@@ -28,3 +28,36 @@ Each was seen, and may be what you want. The first four give no warning.
 5. **May a verse that's left out ever refuse the file?** The ticket says that it never changes the exit code. `--only 1` exits with 2 if verse 4 has an unusual line break (U+2028) inside it, which NOTES.md gives as an exception. It also does if an invisible direction mark (U+200E) or a Windows-1252 no-break space (byte A0) touches the `4`. A test shows that this is meant, but NOTES.md doesn't give it. The message names the line each time.
 
 Two more named gaps were tried, and are as README.md says: a word listed as `धर्-म` isn't found, and a stray word after a melody becomes a note. Also, "in any case" doesn't reach Turkish: `İsrail` isn't found under `is-ra-il`, and is flagged.
+
+## 2027-01-09, a second look
+One small bug was found, in the printing of punctuation. No word was lost, and no syllable was on a note that README.md rules out. The code hasn't changed since the review above, so its bug and questions stand.
+
+### What was tried
+All of it went through the built program, and it's mostly what the review above left alone.
+- 46,000 random half-lines, on 400 random chants with endings of up to eight notes, against a separate model written from README.md's rules. They had placements, intonations, flexes, wide letters, long pitch names and five widths. About 15,000 fitted, and each of their notes was the model's, over the right syllable. The rest were rightly flagged.
+- Text as it's pasted from elsewhere: quotations, elisions, footnote letters, French spacing, look-alike signs, soft hyphens, and words in Greek, Korean, Thai, Tamil and Hindi.
+- Files with CR LF and a byte-order mark, in UTF-16, or given in each other's place. The same psalm twice, and a file that was replaced again and again during 200 runs.
+- Odd forms of the options and of file names, a full or closed standard output or error, and 10,000 flags into a slow pipe. None of those flags was lost.
+- A psalter on endings with 60 spare notes, a word of 200,000 syllables, and a line of 100,000 placements. Each took about a tenth of a second or less.
+
+### Bugs
+**1. After a dash with no space, a word is parted from its opening apostrophe or quotation mark.** Add `'tis` to examples/syllables.txt, and use examples/tone-8.txt:
+
+    1 The Lord is my ^shepherd; * I will fear no evil—'tis my ^comfort.
+
+The second half should be `evil—| 'tis my com-fort.`, since the apostrophe is part of `'tis`, and stays with it if a space follows the dash. The program prints `evil—'| tis my com-fort.`, and exits with 0. It does so even if the editor types `evil—|'tis`. Likewise `evil—“thou art ^with me.”` gives `evil—“| thou art with me.”`.
+
+A row can break there too, though NOTES.md says that a word is never split across rows. With `--width 30` and this second half, one row ends with `evil—'`, and the next begins with `tis`:
+
+    I will fear no evil—'tis thy rod and thy staff that ^comfort me.
+
+The right notes are still sung, so the harm is a misprinted word on the copy.
+
+### For the owner to decide
+Each was seen, and may be what you want. Each exits with 0, and gives no warning.
+
+1. **Should a footnote letter be flagged?** Bible websites leave `[a]` or `(A)` in pasted text. Any list has the word "a", so it's sung: `^nothing.[a]` gives "noth" the `^a`, "ing" the spare `(g)`, and the footnote the last note. `[b]` is flagged as unlisted.
+2. **Should a soft hyphen in the list divide its word, or be refused?** NOTES.md says that soft hyphens are dropped from every file. But a word processor can show one as a hyphen, so `shep-herd` typed with one looks divided, and is sung as one syllable, on `^d~c`.
+3. **Should the list be able to say that a word has no syllable?** Every word takes a note, even an elided `th'`, or Polish `w`. So `I will praise th' Al^mighty` leaves the reciting note at `th'`, one syllable late. Placements can mend it in an ending, as in `| praise <2>th' <2>Al^mighty`, but have to be typed each time.
+4. **Should a `#` before a numbered verse be noticed?** It starts a comment in the other two files, so a volunteer may use it to skip a verse. Here it makes a heading, as README.md says. So `#2 He shall feed me…` is printed with its marks, and verse 3 gets an intonation in the middle of the psalm.
+5. **Should a pitch be allowed to begin with a look-alike of a sign?** Some keyboards give `ˆd` for `^d`, or `˜c` for `~c`. Each is read as a plain note with an odd name. So the stresses are ignored, though the copy seems to show an accent. This belongs with the named gap that any word after a melody is a note.
