@@ -677,6 +677,38 @@ test "a bad item of --only is quoted, and nothing is printed" with scenarios {
   })
 }
 
+const three_verses = """
+  1 The Lord is my ^shepherd; * therefore can I lack ^nothing.
+  2 He shall convert my ^soul, * for thou art ^with me.
+  3 I will fear no ^evil; * thy rod and thy staff ^comfort me.
+  """
+const comfort_list = """
+  the Lord is my shep-herd there-fore can I lack noth-ing he shall con-vert soul
+  for thou art with me will fear no e-vil thy rod and staff com-fort that tis
+  """
+
+test "every --only counts" with scenarios {
+  expected = """
+         c              | ^d   c
+    A 1  The Lord is my | shep-herd; *
+           c             | b c    ^a   g
+           therefore can | I lack noth-ing.
+
+         c                   | ^d~c
+    B 2  He shall convert my | soul, *
+           c   | b    c   ^a   g
+           for | thou art with me.
+    """
+  with_verses(three_verses, () => {
+    write_file("list", comfort_list)
+    expect run_command("{arguments} --only 2 --only 1-2 --only 1")
+      == CommandResult { stdout: expected + key }
+    expect labels(run_command("{arguments} --only 1 --only 3").stdout) == "A 1, B 3"
+    expect run_command("{arguments} --only junk --only 3")
+      == refused("--only: \"junk\" isn't a number or a range: write the list like 1-6,9,13-18")
+  })
+}
+
 test "a drawn psalm gets a true copy, and each of its flags is reported" (seed: u64)
     with scenarios {
   var rng = random.new(seed)
