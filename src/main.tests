@@ -742,6 +742,27 @@ fn renumber(edit rng: random.Rng, edit given: drawn.Psalm) -> List<Int?> {
   numbers
 }
 
+// Shares the items among any number of --only options, keeping their order.
+fn only_options(edit rng: random.Rng, items: [Text]) -> Text {
+  var options = ""
+  for at, item in items {
+    options.add(if at == 0 or rng.below(2) == 0 { " --only {item}" } else { ",{item}" })
+  }
+
+  options
+}
+
+test "several lists are kept or refused just as one is that joins them" (seed: u64) with scenarios {
+  choices: List<Text> = ["1", "2", "3", "2-3", "3-9", "1", "2", "3", "7", "8-9", "3-2", "x", "''"]
+  var rng = random.new(seed)
+  items = List.filled_by(2 + rng.below(3), _ => choices[rng.below(choices.size)])
+  command = arguments + each("", " --unlisted")
+  with_verses(three_verses, () => {
+    expect run_command(command + only_options(edit rng, items))
+      == run_command("{command} --only {items.join(",")}")
+  })
+}
+
 test "--only gives a true copy of a drawn psalm's kept verses, and reports only those" (seed: u64)
     with scenarios {
   var rng = random.new(seed), given = drawn.psalm_from(edit rng)
@@ -775,11 +796,12 @@ test "--only gives a true copy of a drawn psalm's kept verses, and reports only 
 
   width = 1 + rng.below(100)
   command = "{arguments} --width {width}{given.options()}"
+  only = only_options(edit rng, items)
   with_verses(given.verses_file(), () => {
     write_file("list", drawn.list)
     write_file("tone", given.pattern_file())
-    outcome = run_command("{command} --only {items.join(",")}")
-    unlisted = run_command("{command} --only {items.join(",")} --unlisted")
+    outcome = run_command(command + only)
+    unlisted = run_command("{command}{only} --unlisted")
     flags = proofreader.proofread(outcome.stdout, kept, width, first_group: groups[0])
     expect outcome.exit_code == if flags > 0 { 1 } else { 0 }
 
