@@ -19,6 +19,7 @@ They hold through the intonation and the flex. Where a `†` splits a first half
 11. The copy has all the words of every verse that's kept, in order, and none from a verse that I left out.
 12. A verse that I left out is never flagged, never changes the exit code, and isn't read by `--unlisted`.
 13. Without `--only`, every answer is as it was before there was one.
+14. Every verse that any `--only` names is kept, or the command is refused.
 
 ## Other rules
 - A placement overrules the stress marks and the program's own choice. One that can't be sung flags its half-line, and is never moved or ignored.
@@ -37,7 +38,7 @@ They hold through the intonation and the flex. Where a `†` splits a first half
 - Neither a heading nor a verse's number changes whose turn it is, so a file's second psalm may begin with B.
 - A verse's first word is its number, and isn't sung, if it looks like 4, 4., 4b, 23:4 or 1000. Other digits, and `&`, are words that the list must have.
 - For `--only`, a number may have any count of digits, and zeros at its start don't count. A line that's just a number, with no words after it, is a verse with no number, so it's always kept.
-- `--only` is refused for the first item that's in the wrong form or runs backward, or else for the first that covers no verse, even with `--unlisted`. An empty item, as in `1,,2`, is in the wrong form.
+- Several `--only` lists are taken together, in order. They're refused for the first item that's in the wrong form or runs backward, or else for the first that covers no verse, even with `--unlisted`. An empty item, as in `1,,2`, is in the wrong form.
 - A half-line is flagged if a mark has no syllable after it, if `^`, `/` or `<2>` is followed by a space, if a syllable has two placements or one in its middle, or if a `|` comes after another placement.
 - A half-line is flagged if `^`, `/` or `<2>` comes straight after the last letter of a word, with at most other marks between, whatever follows. A mark may come after the punctuation between two words, as in `Lord—^is`, or before an apostrophe inside a word, as in `Name^'s`.
 - A mark between two punctuation marks, as in `Lord,^—is` or `sons'^—is`, goes to the next word.

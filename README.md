@@ -98,7 +98,7 @@ A half-line that fits only without its intonation is flagged. To rescue it, plac
 **The flex** is written like the other melodies, and needs the first half's reciting note. A `†` in the first half splits it: the words before it take the flex's melody, and the rest take the first. Each stretch counts as a half-line, so it has its own placements and is flagged alone. A first half with several `†`, or a second half with any, is flagged whole. If the pattern has no flex, `†` is just punctuation.
 
 ## Part of a psalm
-`--only` takes numbers, and ranges that include both ends, parted by commas with no spaces. They may overlap or come in any order. This command:
+`--only` takes numbers, and ranges that include both ends, parted by commas with no spaces. They may overlap or come in any order. If you give `--only` more than once, its lists are joined, so `--only 1 --only 3` is `--only 1,3`. This command:
 
     tmp/main examples/psalm-23.txt --syllables examples/syllables.txt --pattern examples/tone-8-full.txt --only 2,5-6
 
@@ -174,7 +174,7 @@ The proofs cover choosing the verses and giving each syllable its notes. Reading
 
 ## What's only tested
 - Reading the three files, looking a word up in the list, and recognizing a heading or a verse's number. The proofs also take on trust where each character ends, with its accents, and which characters count as letters and apostrophes.
-- Reading the list of `--only`, finding a verse's last run of digits, and comparing two numbers. Also, that the copy is made from the lines that were kept, and begins with the group that was chosen. A test draws psalms and lists, and checks the copy, the flags and `--unlisted`.
+- Reading and joining the lists of `--only`, finding a verse's last run of digits, and comparing two numbers. Also, that the copy is made from the lines that were kept, and begins with the group that was chosen. A test draws psalms and lists, and checks the copy, the flags and `--unlisted`.
 - Which fit is chosen when there are several. It's compared with a model that tries them all.
 - Printing the copy. A test draws psalms, melodies, intonations, flexes and widths at random, and proofreads the result. Every word, digit, hyphen, `†`, verse number, heading and group letter has to be there in order, with nothing else. Each syllable's notes have to begin in its column, and a row may be too wide only if it can't be split.
 - The other reasons given for flags, the half-line that each is said to be in, which words and half-lines `--unlisted` prints, and the exit codes.

@@ -16,13 +16,13 @@ type Width = Int where it >= 1
 
 // Fits marked psalm verses to a chant, and prints the choir's copy.
 data Options {
-  verses: cli.File,     // a verse on each line, with * between its halves and ^ before each stress
+  verses: cli.File,  // a verse on each line, with * between its halves and ^ before each stress
   syllables: cli.File,  // the words, divided like shep-herd
-  pattern: cli.File,    // the melody for each half of a verse, and any intonation or flex
-  width: Width = 80,    // wrap the verses at N columns
-  only: cli.AnyText?,   // print only these verses, as in 1-6,13-18
-  canticle: Bool,       // sing the intonation in every verse
-  unlisted: Bool,       // print only the words that the syllable list lacks
+  pattern: cli.File,  // the melody for each half of a verse, and any intonation or flex
+  width: Width = 80,  // wrap the verses at N columns
+  only: List<cli.AnyText>,  // print only these verses, as in 1-6,13-18
+  canticle: Bool,  // sing the intonation in every verse
+  unlisted: Bool,  // print only the words that the syllable list lacks
 }
 
 Options is cli.Cli {
@@ -69,7 +69,7 @@ fn report(file: cli.File, flags: [Flag]) -> u8 {
 }
 
 fn run(options: Options) -> u8 {
-  only = options.only.map(typed => selection.parse(typed.text()))
+  only = options.only.flat_map(typed => selection.parse(typed.text()))
   chant = load(options.pattern, lines => pattern.parse(lines))
   if options.canticle and chant.intonation.is_empty() {
     message = "--canticle needs an intonation, but no line begins with \"intonation:\""
@@ -84,11 +84,11 @@ fn run(options: Options) -> u8 {
         fail Mistake { line_number: none, message: "there are no verses" }
       }
 
-      items = only else return psalm.point(lines, chant, list, options.canticle)
-      kept = selection.kept_lines(items, lines)
-      psalm.point(kept, chant, list, options.canticle, selection.first_group(items, lines))
+      if only.is_empty() { return psalm.point(lines, chant, list, options.canticle) }
+      kept = selection.kept_lines(only, lines)
+      psalm.point(kept, chant, list, options.canticle, selection.first_group(only, lines))
     },
-    is_left_out: line => only is some(items) and selection.leaves_out(items, line),
+    is_left_out: line => not only.is_empty() and selection.leaves_out(only, line),
   )
 
   if options.unlisted {
