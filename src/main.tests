@@ -1051,6 +1051,15 @@ test "a comment after a melody is refused, and isn't sung" with scenarios {
   })
 }
 
+test "a look-alike of a sign is refused, and isn't taken for part of a pitch" with scenarios {
+  with_verses(three_verses, () => {
+    write_file("list", comfort_list)
+    write_file("tone", "# Tone 8\nfirst: c | ˆd (c) ˜c\nsecond: c | b c ^a (g) ~g\n")
+    expect run_command(arguments + each("", " --unlisted"))
+      == refused("tone:2: \"ˆd\" has a look-alike of a sign: type ^ in place of ˆ")
+  })
+}
+
 test "a pattern may have sharps, and comments on lines of their own" with scenarios {
   expected = """
          d              | ^e   d
