@@ -109,3 +109,43 @@ test "a comment or a stray sharp, anywhere in a drawn melody, is neither sung no
     }
   }
 }
+
+// Each look-alike, and the sign that's meant.
+const mistyped: List<(Char, Char)> = [
+  ('\u{2c6}', '^'),
+  ('\u{2dc}', '~'),
+  ('\u{223c}', '~'),
+  ('\u{ff3e}', '^'),
+  ('\u{ff5e}', '~'),
+  ('\u{ff08}', '('),
+  ('\u{ff09}', ')'),
+]
+
+test "a look-alike is refused in any note of a drawn pattern, but not in a comment" (seed: u64) {
+  var rng = random.new(seed)
+  file = drawn.psalm_from(edit rng).pattern_file()
+  for index, melody in file.lines() {
+    words = melody.words().map(word => Text(word))
+    for at in 1..words.size {
+      if words[at] == "|" { continue }
+
+      // It may come anywhere in the note, or take the place of a character.
+      (typed, meant) = mistyped[rng.below(mistyped.size)]
+      var chars = words[at].char_list()
+      place = rng.below(chars.size + 1)
+      if place < chars.size and rng.below(2) == 0 { chars.remove(place) }
+      chars.insert(place, typed)
+      note = chars.map(char => "{char}").join("")
+
+      // The label and the bar need no spaces around them.
+      var line = "{words[..at].join(" ")} {note} {words[at + 1..].join(" ")}"
+      if rng.below(2) == 0 { line = line.replace(": ", ":").replace(" | ", "|") }
+
+      var lines = file.lines().map(other => Text(other))
+      lines[index] = line
+      expect refusal(lines.join("\n"))
+        == "{index + 1}: \"{note}\" has a look-alike of a sign: type {meant} in place of {typed}"
+      expect parse_text("# {line}\n{file}") == parse_text(file)
+    }
+  }
+}
