@@ -57,6 +57,8 @@ A mark goes before its syllable, as in `loving-^kindness`. Any but a `|` flags i
 | `(g)` | One spare syllable, or else it's left out. Write it twice to allow two. |
 | `~g` | One syllable, or else it's slurred onto the syllable before. |
 
+Some keyboards give a look-alike in place of a sign. A pattern is refused if a melody or the intonation has any of `ˆ ˜ ∼ ＾ ～ （ ）` (U+02C6, U+02DC, U+223C, U+FF3E, U+FF5E, U+FF08, U+FF09), and you're told which sign to type. Only these are caught, so any other look-alike becomes part of a pitch's name. Comments may have them.
+
 The program works backward from the last syllable. Among the notes that leave the rest singable, each syllable takes an accented note if it can, a spare note only if it must, and otherwise the latest.
 
 ## The intonation and the flex
@@ -180,4 +182,4 @@ The proofs cover choosing the verses and giving each syllable its notes. Reading
 - The other reasons given for flags, the half-line that each is said to be in, which words and half-lines `--unlisted` prints, and the exit codes.
 
 ## What's checked as it runs
-- That a melody has one reciting note, an ending that begins with a plain or accented note, and no pitch that begins with `#`. Likewise, that a flex has the first half's reciting note, and that an intonation has steps, made only of such pitches. A pattern that doesn't is refused.
+- That a melody has one reciting note, an ending that begins with a plain or accented note, and no pitch that begins with `#` or has one of the seven look-alikes. Likewise, that a flex has the first half's reciting note, and that an intonation has steps, made only of such pitches. A pattern that doesn't is refused.

@@ -70,8 +70,31 @@ fn refuse_comment(line: Line, separator: Str) {
   }
 }
 
+// What some keyboards give in place of a sign.
+table LookAlike      | typed: Str | sign: Str {
+  circumflex         | "\u{2c6}"  | "^"
+  small_tilde        | "\u{2dc}"  | "~"
+  tilde_operator     | "\u{223c}" | "~"
+  wide_circumflex    | "\u{ff3e}" | "^"
+  wide_tilde         | "\u{ff5e}" | "~"
+  wide_left_bracket  | "\u{ff08}" | "("
+  wide_right_bracket | "\u{ff09}" | ")"
+}
+
+// A look-alike would pass for part of a pitch's name, yet the copy would seem to show the sign.
+fn refuse_look_alikes(line: Line) {
+  for word in line.text.replace("|", " ").words() {
+    found = LookAlike.all.filter(look_alike => word.contains(look_alike.typed))
+    if found.is_empty() { continue }
+
+    advice = found.map(look_alike => "{look_alike.sign} in place of {look_alike.typed}")
+    fail line.mistake("\"{word}\" has a look-alike of a sign: type {advice.join(", and ")}")
+  }
+}
+
 fn parse_melody(line: Line) -> Melody {
   refuse_comment(line, separator: "|")
+  refuse_look_alikes(line)
   (before, some(ending)) = line.text.cut('|')
     else fail line.mistake("expected a | between the reciting note and the ending")
 
@@ -120,6 +143,7 @@ fn find_flex(lines: [Line], first: Melody) -> Melody? {
 fn find_intonation(lines: [Line]) -> List<Step> {
   line = find_line(lines, "intonation:", "there's already an intonation") else return []
   refuse_comment(line, separator: "~")
+  refuse_look_alikes(line)
 
   var steps = List<Step>()
   for word in line.text.words() {

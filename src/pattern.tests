@@ -149,3 +149,8 @@ test "a look-alike is refused in any note of a drawn pattern, but not in a comme
     }
   }
 }
+
+test "each look-alike in a note is named" {
+  expect refusal("first: c | ^d （c） ˜c")
+    == "1: \"（c）\" has a look-alike of a sign: type ( in place of （, and ) in place of ）"
+}
