@@ -1092,6 +1092,29 @@ test "a soft hyphen doesn't split a word, and an invisible line takes no turn" w
   })
 }
 
+test "a soft hyphen in a word of the list is refused" with scenarios {
+  advice = "has a soft hyphen: type - in its place, or delete it"
+  with_verses(three_verses, () => {
+    write_file("list", "# Psalm 23\n{comfort_list.replace("shep-herd", "shep\u{ad}herd")}")
+    expect run_command(arguments + each("", " --unlisted"))
+      == refused("list:2: \"shep\u{ad}herd\" {advice}")
+  })
+}
+
+test "a soft hyphen does no harm in a comment, a verse or the pattern" with scenarios {
+  expected = """
+         c              | ^d   c
+    A 1  The Lord is my | shep-herd; *
+           c             | b c    ^a   g
+           therefore can | I lack noth-ing.
+    """
+  with_verses("1 The Lord is my ^shep\u{ad}herd; * therefore can I lack ^nothing.", () => {
+    write_file("list", "# Sylla\u{ad}bles\n{comfort_list.replace("noth-", "noth\u{200b}-")}")
+    write_file("tone", "# Type ^ and ~, not ˆ and ˜\n{tone.replace("second", "sec\u{ad}ond")}")
+    expect run_command(arguments) == CommandResult { stdout: expected + key }
+  })
+}
+
 test "a reader that goes away ends the tool with 141" with scenarios {
   with_verses("my ^soul * I shall not ^want", () => {
     process = start_command(arguments)
