@@ -811,11 +811,11 @@ test "--only gives a true copy of a drawn psalm's kept verses, and reports only 
   })
 }
 
-// Points a drawn psalm, after passing each of its three files through `retype`.
-fn point_retyped(given: drawn.Psalm, retype: fn(Str) -> Text) -> CommandResult {
-  write_file("verses", retype(given.verses_file()))
-  write_file("list", retype(drawn.list))
-  write_file("tone", retype(given.pattern_file()))
+// Points a drawn psalm, after passing each of its three files, with its name, through `retype`.
+fn point_retyped(given: drawn.Psalm, retype: fn(Str, Str) -> Text) -> CommandResult {
+  write_file("verses", retype("verses", given.verses_file()))
+  write_file("list", retype("list", drawn.list))
+  write_file("tone", retype("tone", given.pattern_file()))
   run_command(arguments + given.options())
 }
 
@@ -837,10 +837,10 @@ test "a drawn psalm is pointed the same, however each apostrophe was typed" (see
   var rng = random.new(seed)
   given = drawn.psalm_from(edit rng)
   with_verses("", () => {
-    plain = point_retyped(given, file => straightened(file))
+    plain = point_retyped(given, (_, file) => straightened(file))
     mixed = point_retyped(
       given,
-      file => with_apostrophes(file, () => apostrophes[rng.below(apostrophes.size)]),
+      (_, file) => with_apostrophes(file, () => apostrophes[rng.below(apostrophes.size)]),
     )
     expect mixed.exit_code == plain.exit_code
     expect straightened(mixed.stdout) == plain.stdout
@@ -854,11 +854,13 @@ test "a drawn psalm is pointed the same, with invisible characters anywhere in i
   var rng = random.new(seed)
   given = drawn.psalm_from(edit rng)
   with_verses("", () => {
-    plain = point_retyped(given, file => "\n{file}")
-    pasted = point_retyped(given, file => {
+    plain = point_retyped(given, (_, file) => "\n{file}")
+    pasted = point_retyped(given, (name, file) => {
+      // A soft hyphen is refused in a word of the list, as the next test shows.
+      allowed = if name == "list" { invisible[1..] } else { invisible[..] }
       var retyped = ""
       for char in "\n{file}".chars {
-        while rng.below(8) == 0 { retyped.push_char(invisible[rng.below(invisible.size)]) }
+        while rng.below(8) == 0 { retyped.push_char(allowed[rng.below(allowed.size)]) }
         retyped.push_char(char)
       }
 
@@ -866,6 +868,40 @@ test "a drawn psalm is pointed the same, with invisible characters anywhere in i
     })
 
     expect pasted == plain
+  })
+}
+
+test "a soft hyphen anywhere in the list is refused if it's in a word, and else does no harm" (
+  seed: u64,
+) with scenarios {
+  var rng = random.new(seed)
+  given = drawn.psalm_from(edit rng)
+  lines: List<Text> = ["# A shep-herd", "", " a \t b ", drawn.list]
+  command = arguments + each("", " --unlisted")
+  with_verses(given.verses_file(), () => {
+    write_file("tone", given.pattern_file())
+    write_file("list", lines.join("\n"))
+    plain = run_command(command)
+    for index, line in lines {
+      // It may come between two characters, or take the place of a hyphen.
+      var chars = line.char_list(), retyped = copy lines
+      at = rng.below(chars.size + 1)
+      if chars.get(at) == '-' and rng.below(2) == 0 { chars.remove(at) }
+      chars.insert(at, '\u{ad}')
+      retyped[index] = chars.map(char => "{char}").join("")
+      write_file("list", retyped.join("\n"))
+
+      word = retyped[index].words().first_where(typed => typed.contains("\u{ad}"))
+        else panic("it was just put there")
+      expect run_command(command)
+        == if line.starts_with("#") or word == "\u{ad}" {
+          plain
+        } else {
+          refused(
+            "list:{index + 1}: \"{word}\" has a soft hyphen: type - in its place, or delete it"
+          )
+        }
+    }
   })
 }
 
