@@ -49,6 +49,7 @@ They hold through the intonation and the flex. Where a `†` splits a first half
 - Each flag is repeated on standard error, with its line number, and with `flex`, `first half` or `second half` if the verse has two halves.
 - A file of no verses is refused, and so is any file with a control character, a text direction mark or bytes that aren't UTF-8, unless they're in a verse that's left out.
 - A line ends with LF or CR LF. A file is refused if any other kind of line break has text on both sides of it in a line. That holds even if the line begins with a verse that's left out, since the rest may be one that's kept. Runs of spaces and tabs become one space.
-- Soft hyphens, zero-width spaces, word joiners and byte-order marks are dropped from every file. So they neither divide a word nor part two.
+- Zero-width spaces, word joiners and byte-order marks are dropped from every file, and soft hyphens from the verses and the pattern. So they neither divide a word nor part two.
+- A soft hyphen makes the list unusable if it's in a word or at its edge, but not if it's in a comment or stands by itself.
 - A syllable's notes begin over its first character, which may be punctuation that opens it. The reciting note is shown once, over a half-line's first recited syllable, even within a word.
 - Headings, flags and the key aren't wrapped. A word or an ending is never split across rows, even if it's wider than `--width`. An intonation may be, between its words.

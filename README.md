@@ -43,7 +43,7 @@ The last three are the editor's placements. A placed syllable needs no stress to
 
 A mark goes before its syllable, as in `loving-^kindness`. Any but a `|` flags its half-line if it comes straight after a word's last letter, as in `loving^-kindness`.
 
-**The syllable list** has every word of the verses, in any case, with any number on a line: `shep-herd Lord con-vert`. List the parts of a compound such as loving-kindness separately. A word that's listed with a hyphen inside an Indic conjunct, such as `धर्-म`, isn't found, so list it as `ध-र्म`, or divide it with a slash in the verse. In this file and the pattern, a line that begins with `#` is a comment.
+**The syllable list** has every word of the verses, in any case, with any number on a line: `shep-herd Lord con-vert`. List the parts of a compound such as loving-kindness separately. A word that's listed with a hyphen inside an Indic conjunct, such as `धर्-म`, isn't found, so list it as `ध-र्म`, or divide it with a slash in the verse. A list with a soft hyphen (U+00AD) in any word is refused, even with `--unlisted`, since the word may look divided when it isn't. In this file and the pattern, a line that begins with `#` is a comment.
 
 **The pattern** gives each half's reciting note, a `|`, and its ending. Name the pitches however you like, but don't begin a name with `#`, or the pattern is refused. A sharp goes after its note, as in `f#`, and a comment needs a line of its own. Any other word after a melody is taken for a note.
 

@@ -4,7 +4,8 @@ import unicode
 // A mistake that makes a whole file unusable. It has no line number if something is missing.
 pub data Mistake { line_number: Int?, message: Text }
 
-pub data Line { number: Int, text: Text }
+// `text` has no soft hyphens. `soft_hyphenated` is the first word that had one, as it was typed.
+pub data Line { number: Int, text: Text, soft_hyphenated: Text? = none }
 
 pub fn Line.mistake(self, message: Str) -> Mistake { Mistake { line_number: @number, message } }
 
@@ -26,6 +27,11 @@ fn visible(typed: Str) -> Text {
   text
 }
 
+fn first_soft_hyphenated(typed: Str) -> Text? {
+  if not typed.contains("\u{ad}") { return none }
+  unicode.words(typed).first_where(word => word.contains("\u{ad}") and not visible(word).is_empty())
+}
+
 pub fn none_left_out(_line: Line) -> Bool { false }
 
 // Returns the lines that aren't blank, with one space between their words and none at the ends.
@@ -36,7 +42,8 @@ pub fn read_lines(contents: [u8], is_left_out: fn(Line) -> Bool = none_left_out)
     number += 1
     decoded = bytes.utf8()
     text = if decoded is some(typed) { visible(typed) } else { visible(bytes.utf8_lossy()) }
-    line = Line { number, text: unicode.words(text).join(" ") }
+    soft_hyphenated = first_soft_hyphenated(decoded else "")
+    line = Line { number, text: unicode.words(text).join(" "), soft_hyphenated }
     if decoded is none and not is_left_out(line) { fail line.mistake("this line isn't UTF-8 text") }
 
     // It could part two verses, or just the halves of one, so either reading would be a guess. Even

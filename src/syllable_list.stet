@@ -60,6 +60,12 @@ pub fn parse(lines: [Line]) -> SyllableList {
   var list = SyllableList { entries: Map() }
   for line in lines {
     if line.is_comment() { continue }
+
+    // Some editors show it as a hyphen and some hide it, so either reading would be a guess.
+    if line.soft_hyphenated is some(typed) {
+      fail line.mistake("\"{typed}\" has a soft hyphen: type - in its place, or delete it")
+    }
+
     for typed in line.text.words() { list.add(line, typed) }
   }
 
