@@ -1151,6 +1151,54 @@ test "a soft hyphen does no harm in a comment, a verse or the pattern" with scen
   })
 }
 
+test "after a dash, the bar comes before what opens the next word" with scenarios {
+  verses = """
+    1 The Lord is—“^shepherd;” * I will fear no evil—'tis my ^comfort.
+    2 The Lord is—[my ^shepherd]; * I will fear no evil—|’tis my ^comfort.
+    3 The Lord is--("^shepherd"); * “I will fear no evil—”thou art ^with me.
+    """
+  expected = """
+         c           | ^d    c
+    A 1  The Lord is—| “shep-herd;” *
+           c                   | b    c  ^a  g
+           I will fear no evil—| 'tis my com-fort.
+
+         c               | ^d   c
+    B 2  The Lord is—[my | shep-herd]; *
+           c                   | b    c  ^a  g
+           I will fear no evil—| ’tis my com-fort.
+
+         c            | ^d     c
+    A 3  The Lord is--| ("shep-herd"); *
+           c                     | b    c   ^a   g
+           “I will fear no evil—”| thou art with me.
+    """
+  with_verses(verses, () => {
+    write_file("list", comfort_list)
+    expect run_command(arguments) == CommandResult { stdout: expected + key }
+  })
+}
+
+test "after a dash, a row breaks before what opens the next word" with scenarios {
+  verse =
+    "1 The Lord is my ^shepherd; * I will fear no evil—'tis thy rod and thy staff that ^comfort me."
+  expected = """
+         c
+    A 1  The Lord is my
+         | ^d   c
+         | shep-herd; *
+           c
+           I will fear no evil—
+           'tis thy rod and thy
+           | b     c    ^a  (g)  g
+           | staff that com-fort me.
+    """
+  with_verses(verse, () => {
+    write_file("list", comfort_list)
+    expect run_command("{arguments} --width 30") == CommandResult { stdout: expected + key }
+  })
+}
+
 test "a reader that goes away ends the tool with 141" with scenarios {
   with_verses("my ^soul * I shall not ^want", () => {
     process = start_command(arguments)
