@@ -96,6 +96,16 @@ spec fn covers(places: [Span], end: Int) -> Bool {
     and every at in 1..places.size { places[at - 1].to == places[at].from }
 }
 
+// Says that `at` is between a dash and a word, where there are only signs that can open one.
+spec fn opens_word(glyphs: [Text], at: Int) -> Bool {
+  0 <= at < glyphs.size and any dash in 0..at {
+    words.is_dash(glyphs[dash]) and any letter in at + 1..glyphs.size {
+      words.is_letter(glyphs[letter])
+        and every between in dash + 1..letter { words.can_open_word(glyphs[between]) }
+    }
+  }
+}
+
 // The text that some syllables add up to.
 pub spec fn spelling(syllables: [Syllable]) -> [u8] {
   syllables.flat_map(syllable => syllable.text.bytes)

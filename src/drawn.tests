@@ -43,9 +43,11 @@ const vocabulary: List<Text> = [
   "/1·/23",
 ]
 
-const openings: List<Text> = ["", "", "", "", "“", "(", "'"]
+const openings: List<Text> = ["“", "(", "'", "\"", "«", "[", "’", "ʼ", "(“‘", "`´′"]
 const closings: List<Text> = ["", "", "", "", ",", ";", "!”", " !", " -"]
 const gaps: List<Text> = [" ", " ", " ", " ", " ", "-", "—", " — "]
+const dashes: List<Text> = ["-", "—", "--", "\u{2010}", "\u{2011}", "–", "―", "!”—", "'—"]
+const other_joins: List<Text> = [",", "…", "—”", "—»", "-)", "—¿", "—'!"]
 
 const daggers: List<Text> = [" † ", " † ", "†", "† ", " †"]
 const steps: List<Text> = ["φ", "χ", "φ~χ", "ψ#~ω音~φ", "ω-flat"]
@@ -105,14 +107,25 @@ fn typed_syllable(edit rng: Rng, spelled: Str, given: Marks, can_use_bar: Bool) 
   }
 }
 
+fn ends_with_space_or_dash(text: Str) -> Bool {
+  text.ends_with(" ") or dashes.any(dash => text.ends_with(dash))
+}
+
 fn stretch(edit rng: Rng, last_note: Int, has_flex: Bool) -> Stretch {
   words = List.filled_by(rng.below(12), _ => one_of(edit rng, vocabulary))
   can_place = rng.below(2) == 0
   var typed = "", divided = List<Syllable>(), left = words.sum(word => word.count("·") + 1)
   for at, word in words {
     // A verse that began with a bare 7 would have that for its number.
-    opening = if at == 0 and word.bytes[0].is_digit() { "(" } else { one_of(edit rng, openings) }
-    choices = if has_flex or rng.below(10) > 0 { gaps[..] } else { daggers[..4] }
+    has_opening = (at == 0 and word.bytes[0].is_digit()) or rng.below(7) < 3
+    opening = if has_opening { one_of(edit rng, openings) } else { "" }
+    choices = match rng.below(10) {
+      0 if not has_flex => daggers[..4]
+      1 => dashes[..]
+      2 => other_joins[..]
+      else => gaps[..]
+    }
+
     gap = if at + 1 < words.size { one_of(edit rng, choices) } else { "" }
     closing = one_of(edit rng, closings)
     pieces = word.split_text("·").list()
@@ -130,15 +143,19 @@ fn stretch(edit rng: Rng, last_note: Int, has_flex: Bool) -> Stretch {
         gap
       }
 
-      // Punctuation that has no space before it closes the word before.
-      is_joined = divided.last() is some(previous) and not previous.text.ends_with(" ")
-      own = if is_joined { "" } else { before }
-      typed.add(own + typed_syllable(edit rng, spelled, given, can_use_bar) + after)
-      divided.push(Syllable {
-        text: own + spelled.trim_prefix("/") + after,
-        marks: given,
-        ends_word,
-      })
+      // The marks may come on either side of what opens the word.
+      (outside, inside) = if rng.below(3) == 0 { ("", before) } else { (before, "") }
+      typed.add(outside + typed_syllable(edit rng, inside + spelled, given, can_use_bar) + after)
+
+      // Unless it comes straight after a space or a dash, it closes the word before.
+      var text = spelled.trim_prefix("/") + after
+      if edit divided.last() is some(previous) and not ends_with_space_or_dash(previous.text) {
+        previous.text.add(before)
+      } else {
+        text.insert(0, before)
+      }
+
+      divided.push(Syllable { text, marks: given, ends_word })
     }
   }
 

@@ -87,6 +87,11 @@ pub fn divide(marked: MarkedText, list: SyllableList) -> List<Syllable> {
   claim if succeeds { covers(places, marked.glyphs.size) }
   claim if succeeds { spelling(result) == words.spelling(marked.glyphs) }
 
+  // No syllable ends with what opens the next word, so no | or break of a row can part the two.
+  claim if succeeds {
+    every span in places { not opens_word(marked.glyphs, span.to - 1) }
+  }
+
   found = words.find_words(marked.glyphs)
   if found.is_empty() { fail Problem.no_words }
 

@@ -37,6 +37,15 @@ pub fn is_letter(glyph: Str) -> Bool {
 // Accepts what keyboards and autocorrect put in an apostrophe's place, too.
 pub fn is_apostrophe(glyph: Str) -> Bool { glyph is "'" | "’" | "‘" | "ʼ" | "´" | "`" | "′" }
 
+// Accepts any hyphen or dash.
+pub fn is_dash(glyph: Str) -> Bool {
+  glyph.chars.any(char => unicode.category(char) == :dash_punctuation) and not is_letter(glyph)
+}
+
+pub fn can_open_word(glyph: Str) -> Bool {
+  is_apostrophe(glyph) or glyph is "\"" | "“" | "«" | "(" | "["
+}
+
 // A word is a run of letters, which may have apostrophes between them. So "loving-kindness" is two.
 spec fn is_word(glyphs: [Text], word: Word) -> Bool {
   word.from < word.to <= glyphs.size
