@@ -2,6 +2,7 @@
 
 ## Open questions about the spec
 - **Which group sings a verse under `--only`?** A kept verse is to be "printed as in the full copy", but `--only 1,3` would then give A two verses running, against rule 6. So the first verse that's kept has its group from the full copy, and the rest take turns from there: `--only 1,3` gives A 1 and B 3, and `--only 2-3` gives B 2 and A 3. Should a part of a psalm always begin with A instead?
+- **Where does the `|` go in `evil —'tis`?** The rule for opening signs is given for a dash with no space. A dash that comes after a space already opens the next word, as in `evil | —tis`, so the copy has `evil | —'tis`, with the notes over the dash. Should it be `evil —| 'tis`?
 
 ## Rules that must always hold
 They hold through the intonation and the flex. Where a `†` splits a first half, each stretch counts as a half-line in every rule on this page. With `--only`, they're about the verses that are kept.
@@ -15,11 +16,12 @@ They hold through the intonation and the flex. Where a `†` splits a first half
 7. A mark that I typed at the end of one word never stresses, divides or places a syllable of another, unless it's a `|`.
 8. If `--unlisted` prints nothing and exits with 0, the list has every word that the verses need.
 9. An intonation is sung whole or not at all: one step to a syllable, in order, from the first syllable of a verse that's due one. It's never dropped unless I placed one of those syllables, or the half-line is flagged.
-10. A pattern with no `intonation:` or `flex:` line gives exactly the copy that it gave before there were any.
+10. If a pattern has no `intonation:` or `flex:` line, no rule about those changes its copy.
 11. The copy has all the words of every verse that's kept, in order, and none from a verse that I left out.
 12. A verse that I left out is never flagged, never changes the exit code, and isn't read by `--unlisted`.
-13. Without `--only`, every answer is as it was before there was one.
+13. Without `--only`, no rule about it changes any answer.
 14. Every verse that any `--only` names is kept, or the command is refused.
+15. A word is never parted from the apostrophe or quotation mark that opens it. After a hyphen or dash, that's any run of apostrophes and `" “ « ( [` that has nothing else in it.
 
 ## Other rules
 - A placement overrules the stress marks and the program's own choice. One that can't be sung flags its half-line, and is never moved or ignored.
@@ -29,6 +31,7 @@ They hold through the intonation and the flex. Where a `†` splits a first half
 - If the pattern has a flex, a `†` splits the first half. A first half with several, or a second with any, is flagged whole. With no flex, `†` is punctuation.
 - The first verse that's kept is due an intonation, and so is the first that's kept after each heading, or every verse with `--canticle`. A flagged verse doesn't pass it on. `--canticle` is refused if the pattern has no intonation, even with `--unlisted`.
 - The intonation belongs to the verse's first half-line, which is the flex if there is one. It never runs past a `†` or a `*`, or moves there when the flex is flagged, and a placement beyond one doesn't drop it.
+- A hyphen or dash is any character that Unicode counts as dash punctuation, so a minus sign (U+2212) isn't one.
 - A `|` gets no space after a typed hyphen or dash, even after an intoned syllable, as in `lov-ing-| kind-ness`.
 - A half-line that fits only without its intonation is flagged for lack of room. One that fits neither way gets the reason that it would get with no intonation.
 - A pattern's ending has to begin with a plain or accented note.

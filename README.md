@@ -43,6 +43,8 @@ The last three are the editor's placements. A placed syllable needs no stress to
 
 A mark goes before its syllable, as in `loving-^kindness`. Any but a `|` flags its half-line if it comes straight after a word's last letter, as in `loving^-kindness`.
 
+Punctuation after a space opens the next word. So do apostrophes of any kind and `" “ « ( [`, where only they stand between a hyphen or dash and the word's first letter, as in `evil—| 'tis`. The `|` and any break of the row come before them, and the syllable's notes begin over the first. Other punctuation stays with the word before, as in `evil—”| thou`, and so does an opening sign that's mixed with it, as in `evil—”“| thou`.
+
 **The syllable list** has every word of the verses, in any case, with any number on a line: `shep-herd Lord con-vert`. List the parts of a compound such as loving-kindness separately. A word that's listed with a hyphen inside an Indic conjunct, such as `धर्-म`, isn't found, so list it as `ध-र्म`, or divide it with a slash in the verse. A list with a soft hyphen (U+00AD) in any word is refused, even with `--unlisted`, since the word may look divided when it isn't. In this file and the pattern, a line that begins with `#` is a comment.
 
 **The pattern** gives each half's reciting note, a `|`, and its ending. Name the pitches however you like, but don't begin a name with `#`, or the pattern is refused. A sharp goes after its note, as in `f#`, and a comment needs a line of its own. Any other word after a melody is taken for a note.
@@ -150,6 +152,7 @@ The proofs cover choosing the verses and giving each syllable its notes. Reading
 **Words and marks**
 - A pointed half-line's syllables add up to what was typed, less its marks and spare spaces.
 - A word with slashes is divided before the next letter after each, so `ev/'ry` becomes `ev'-ry`. Any other word is divided as the list says. No syllable is empty.
+- Where only apostrophes and `" “ « ( [` stand between a hyphen or dash and a word, they're all in that word's first syllable. That the copy then puts its `|`, its notes and the ends of its rows between syllables is only tested.
 - Each stress and placement goes to the syllable that has the next letter after it, and no syllable gets one that wasn't typed.
 - A `^`, `/` or `<…>` that's typed straight after a letter, or with only other marks between, never goes to another word. One that's typed after punctuation can, as in `sons'^—is`.
 
@@ -175,7 +178,7 @@ The proofs cover choosing the verses and giving each syllable its notes. Reading
 - If it finds no word to print and no half-line to pass over, then every half-line's marks can be read, and each of its words has a slash or is found in the list.
 
 ## What's only tested
-- Reading the three files, looking a word up in the list, and recognizing a heading or a verse's number. The proofs also take on trust where each character ends, with its accents, and which characters count as letters and apostrophes.
+- Reading the three files, looking a word up in the list, and recognizing a heading or a verse's number. The proofs also take on trust where each character ends, with its accents, and which characters count as letters, apostrophes, dashes and opening signs.
 - Reading and joining the lists of `--only`, finding a verse's last run of digits, and comparing two numbers. Also, that the copy is made from the lines that were kept, and begins with the group that was chosen. A test draws psalms and lists, and checks the copy, the flags and `--unlisted`.
 - Which fit is chosen when there are several. It's compared with a model that tries them all.
 - Printing the copy. A test draws psalms, melodies, intonations, flexes and widths at random, and proofreads the result. Every word, digit, hyphen, `†`, verse number, heading and group letter has to be there in order, with nothing else. Each syllable's notes have to begin in its column, and a row may be too wide only if it can't be split.

@@ -30,3 +30,68 @@ proof fn syllables_add_up(marked: MarkedText, places: [Span], syllables: [Syllab
     syllables_add_up(marked, places[..places.size - 1], syllables[..places.size - 1], last.from)
   }
 }
+
+proof fn edge_keeps_opening(glyphs: [Text], word: Word, next: Word) {
+  require word.from < word.to <= next.from < glyphs.size
+  require words.is_letter(glyphs[word.to - 1]), words.is_letter(glyphs[next.from])
+  require words.has_no_letter(glyphs, word.to, next.from)
+  claim not opens_word(glyphs, word.to + closing_size(glyphs[word.to..next.from]) - 1)
+
+  spec gap = glyphs[word.to..next.from]
+  spec at = word.to + closing_size(gap) - 1
+  prove not words.can_open_word(" ")
+  if opens_word(glyphs, at) {
+    prove words.can_open_word(glyphs[at])
+    prove at >= word.to
+    prove any dash in word.to..at {
+      words.is_dash(glyphs[dash])
+        and every between in dash + 1..next.from { words.can_open_word(glyphs[between]) }
+    }
+
+    prove any dash in 0..gap.size {
+      words.is_dash(gap[dash])
+        and word.to + dash < at
+        and every between in dash + 1..gap.size { words.can_open_word(gap[between]) }
+    }
+
+    prove closing_size(gap) == gap.size
+    prove gap.find_last_where(glyph => not words.can_open_word(glyph)) is some(last)
+      and words.is_dash(gap[last])
+  }
+}
+
+proof fn word_opens_nothing(glyphs: [Text], word: Word) {
+  require word.from < word.to <= glyphs.size, words.is_letter(glyphs[word.from])
+  require every at in word.from..word.to {
+    words.is_letter(glyphs[at]) or words.is_apostrophe(glyphs[at])
+  }
+
+  claim every at in word.from..word.to { not opens_word(glyphs, at) }
+
+  prove every at in word.from..word.to {
+    if words.is_apostrophe(glyphs[at]) { words.can_open_word(glyphs[at]) }
+  }
+
+  prove every at in word.from..word.to { not words.is_dash(glyphs[at]) }
+  prove not words.can_open_word(glyphs[word.from])
+}
+
+proof fn openings_stay(marked: MarkedText, list: SyllableList, found: [Word], count: Int) {
+  require words.are_words(marked.glyphs, found, marked.glyphs.size)
+  require can_divide(marked, list, found), 0 <= count <= found.size
+  decreases count
+  claim every span in spans(marked, list, found, count) {
+    not opens_word(marked.glyphs, span.to - 1)
+  }
+
+  if count > 0 {
+    openings_stay(marked, list, found, count - 1)
+    cuts_rise(marked, found[count - 1], list)
+    word_opens_nothing(marked.glyphs, found[count - 1])
+    if count < found.size {
+      edge_keeps_opening(marked.glyphs, found[count - 1], found[count])
+    }
+
+    prove not opens_word(marked.glyphs, edge(marked.glyphs, found, count) - 1)
+  }
+}

@@ -20,13 +20,20 @@ pub spec fn has_every_word(marked: MarkedText, list: SyllableList) -> Bool {
   every word in words.find_words(marked.glyphs) { cuts_in(marked, word, list) is not none }
 }
 
+// How much of the gap between two words goes to the first.
+spec fn closing_size(gap: [Text]) -> Int {
+  claim 0 <= result <= gap.size
+
+  if gap.find_last_where(glyph => glyph == " ") is some(space) { return space + 1 }
+  last = gap.find_last_where(glyph => not words.can_open_word(glyph)) else return gap.size
+  if words.is_dash(gap[last]) { last + 1 } else { gap.size }
+}
+
 // Where the text of word `at` begins, with any punctuation that opens it.
 spec fn edge(glyphs: [Text], found: [Word], at: Int) -> Int {
   if at <= 0 { return 0 }
   if at >= found.size { return glyphs.size }
-  gap = glyphs.slice(found[at - 1].to, found[at].from) else []
-  space = gap.find_last_where(glyph => glyph == " ") else return found[at].from
-  found[at - 1].to + space + 1
+  found[at - 1].to + closing_size(glyphs.slice(found[at - 1].to, found[at].from) else [])
 }
 
 spec fn word_spans(marked: MarkedText, list: SyllableList, found: [Word], at: Int) -> [Span] {

@@ -35,11 +35,20 @@ fn breaks_in(marked: MarkedText, word: Word, list: SyllableList) -> List<Size>? 
   breaks
 }
 
-// Returns where the text of the next word begins. Punctuation after a space opens that word, and
-// any other closes this one.
+// Returns where the text of the next word begins. Punctuation after a space opens that word, and so
+// do opening signs that are alone after a dash. Any other closes this one.
 fn boundary(glyphs: [Text], word: Word, next: Word) -> Size {
-  space = glyphs[word.to..next.from].find_last_where(glyph => glyph == " ") else return next.from
-  word.to + space + 1
+  claim result == word.to + closing_size(glyphs[word.to..next.from])
+
+  gap = glyphs[word.to..next.from]
+  if gap.find_last_where(glyph => glyph == " ") is some(space) { return word.to + space + 1 }
+
+  if gap.find_last_where(glyph => words.is_dash(glyph)) is some(dash)
+      and gap[dash + 1..].all(glyph => words.can_open_word(glyph)) {
+    return word.to + dash + 1
+  }
+
+  next.from
 }
 
 fn syllable_in(marked: MarkedText, from: Size, to: Size, ends_word: Bool) -> Syllable {
@@ -126,6 +135,7 @@ pub fn divide(marked: MarkedText, list: SyllableList) -> List<Syllable> {
   }
 
   proof spans_cover(marked, list, found, found.size)
+  proof openings_stay(marked, list, found, found.size)
   proof syllables_add_up(marked, places, syllables, marked.glyphs.size)
   syllables
 }

@@ -15,6 +15,15 @@ test "words are divided as the list says, and keep their spelling and punctuatio
   expect divided("he restoreth").map(syllable => syllable.ends_word) == [true, false, false, true]
 }
 
+test "after a dash, a word keeps its opening signs only if there's nothing else between" {
+  expect texts("he—“'my--(soul-[he–«my") == "he—·“'my--·(soul-·[he–·«my"
+  expect texts("he—”my—”“soul—(…he,“my") == "he—”·my—”“·soul—(…·he,“·my"
+}
+
+test "a dash after a space opens the next word, like any punctuation there" {
+  expect texts("he —my —'soul — 'he") == "he ·—my ·—'soul — ·'he"
+}
+
 test "an apostrophe that was typed backward doesn't make two words of one" {
   list = syllable_list.parse(input.read_lines("name name's s"))
   expect divide(marked_text.parse("Name‘s"), list).map(syllable => syllable.text) == ["Name‘s"]

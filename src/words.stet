@@ -43,6 +43,8 @@ pub fn is_dash(glyph: Str) -> Bool {
 }
 
 pub fn can_open_word(glyph: Str) -> Bool {
+  claim if result { not is_letter(glyph) and not is_dash(glyph) }
+
   is_apostrophe(glyph) or glyph is "\"" | "“" | "«" | "(" | "["
 }
 
