@@ -1199,6 +1199,28 @@ test "after a dash, a row breaks before what opens the next word" with scenarios
   })
 }
 
+test "a slash divides a word on the side of the apostrophe where it was typed" with scenarios {
+  verses = """
+    1 The Lord is my ^ev/'ry * therefore can I lack ^pow/’r.
+    2 The Lord is my ^ev'/ry * therefore can I lack ^nothing.
+    """
+  expected = """
+         c              | ^d c
+    A 1  The Lord is my | ev-'ry *
+           c             | b c    ^a  g
+           therefore can | I lack pow-’r.
+
+         c              | ^d  c
+    B 2  The Lord is my | ev'-ry *
+           c             | b c    ^a   g
+           therefore can | I lack noth-ing.
+    """
+  with_verses(verses, () => {
+    write_file("list", comfort_list)
+    expect run_command(arguments) == CommandResult { stdout: expected + key }
+  })
+}
+
 test "a reader that goes away ends the tool with 141" with scenarios {
   with_verses("my ^soul * I shall not ^want", () => {
     process = start_command(arguments)
