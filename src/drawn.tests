@@ -41,6 +41,8 @@ const vocabulary: List<Text> = [
   "/Zi·/on",
   "/blessed",
   "/1·/23",
+  "/ev·/'ry",
+  "/heav’·/n·/’s",
 ]
 
 const openings: List<Text> = ["“", "(", "'", "\"", "«", "[", "’", "ʼ", "(“‘", "`´′"]

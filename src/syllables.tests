@@ -33,6 +33,34 @@ test "a slash overrules the list, and needs no entry in it" {
   expect texts("blessed /blessed ble/ssed Zi/on") == "bless·ed ·blessed ·ble·ssed ·Zi·on"
 }
 
+// Every run of at most `size` slashes and apostrophes.
+fn runs(size: Int) -> List<Text> {
+  if size == 0 { return [""] }
+  var found: List<Text> = [""]
+  for rest in runs(size - 1) { found.extend(["/{rest}", "'{rest}"]) }
+  found
+}
+
+// Puts a · for the first slash, and drops the others.
+fn as_divided(run: Str) -> Text {
+  (before, some(after)) = run.cut('/') else return run
+  "{before}·{after.replace("/", "")}"
+}
+
+test "slashes divide a word once between two letters, at the first, and never before its first" {
+  for opening in runs(2) {
+    for first in runs(3) {
+      for second in runs(3) {
+        word = "{opening}a{first}b{second}c"
+        if not word.has('/') { continue }
+
+        expected = "{opening.replace("/", "")}a{as_divided(first)}b{as_divided(second)}c"
+        expect texts("{word} he—{word}") == "{expected} ·he—·{expected}"
+      }
+    }
+  }
+}
+
 test "a stress mark may be anywhere in its syllable" {
   expect divided(each("re^storeth", "rest^oreth")).map(syllable => syllable.marks.is_stressed)
     == [false, true, false]
