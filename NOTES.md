@@ -22,6 +22,7 @@ They hold through the intonation and the flex. Where a `†` splits a first half
 13. Without `--only`, no rule about it changes any answer.
 14. Every verse that any `--only` names is kept, or the command is refused.
 15. A word is never parted from the apostrophe or quotation mark that opens it. After a hyphen or dash, that's any run of apostrophes and `" “ « ( [` that has nothing else in it.
+16. A slash inside a word divides it where I typed it, and every syllable has a letter.
 
 ## Other rules
 - A placement overrules the stress marks and the program's own choice. One that can't be sung flags its half-line, and is never moved or ignored.
@@ -45,6 +46,7 @@ They hold through the intonation and the flex. Where a `†` splits a first half
 - A half-line is flagged if a mark has no syllable after it, if `^`, `/` or `<2>` is followed by a space, if a syllable has two placements or one in its middle, or if a `|` comes after another placement.
 - A half-line is flagged if `^`, `/` or `<2>` comes straight after the last letter of a word, with at most other marks between, whatever follows. A mark may come after the punctuation between two words, as in `Lord—^is`, or before an apostrophe inside a word, as in `Name^'s`.
 - A mark between two punctuation marks, as in `Lord,^—is` or `sons'^—is`, goes to the next word.
+- Slashes with no letter between them divide a word once, at the first. One that comes before a word's first letter, as in `'/tis`, divides nothing, but the word still isn't looked up in the list.
 - A `^` may stand anywhere in its syllable, before a letter.
 - In the list, accents count, but not the kind of apostrophe, or one at a word's edge. The kinds are ``' ’ ‘ ʼ ´ ` ′``. A word that's divided two ways makes the list unusable.
 - A word that's listed with a hyphen inside an Indic conjunct isn't found.

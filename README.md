@@ -151,7 +151,8 @@ The proofs cover choosing the verses and giving each syllable its notes. Reading
 
 **Words and marks**
 - A pointed half-line's syllables add up to what was typed, less its marks and spare spaces.
-- A word with slashes is divided before the next letter after each, so `ev/'ry` becomes `ev'-ry`. Any other word is divided as the list says. No syllable is empty.
+- A word with slashes is divided just where they were typed between its letters, so `ev/'ry` becomes `ev-'ry`, and `ev'/ry` becomes `ev'-ry`. Slashes with no letter between them divide it once, at the first, and each of its syllables has a letter.
+- Any other word is divided as the list says, and no syllable is empty. That a listed syllable has a letter is checked as the list is read.
 - Where only apostrophes and `" “ « ( [` stand between a hyphen or dash and a word, they're all in that word's first syllable. That the copy then puts its `|`, its notes and the ends of its rows between syllables is only tested.
 - Each stress and placement goes to the syllable that has the next letter after it, and no syllable gets one that wasn't typed.
 - A `^`, `/` or `<…>` that's typed straight after a letter, or with only other marks between, never goes to another word. One that's typed after punctuation can, as in `sons'^—is`.

@@ -1,11 +1,43 @@
 // These proofs show that a division by division_rules.stet loses nothing and repeats nothing.
 part of syllables
 
+// A slash is kept on its letter, which comes before the next slash.
+proof fn slashes_rise(marked: MarkedText, first: Int, end: Int) {
+  spec cuts = slashes_in(marked, first + 1, end)
+
+  require 0 <= first < end <= marked.glyphs.size, words.is_letter(marked.glyphs[first])
+  decreases end - first
+
+  claim every cut in cuts { first < cut < end }
+  claim every at in 0..cuts.size {
+    any letter in cuts[at]..(cuts.get(at + 1) else end) {
+      letter < end and words.is_letter(marked.glyphs[letter])
+    }
+  }
+
+  if end > first + 1 { slashes_rise(marked, first, end - 1) }
+}
+
+// Wherever a word's slashes are, each of its syllables has a letter.
+pub proof fn slashes_leave_letters(marked: MarkedText, list: SyllableList, found: [Word], at: Int) {
+  require words.are_words(marked.glyphs, found, marked.glyphs.size), 0 <= at < found.size
+  claim if has_slash(marked, found[at]) {
+    have_letters(marked.glyphs, word_spans(marked, list, found, at))
+  }
+
+  slashes_rise(marked, found[at].from, found[at].to)
+  prove edge(marked.glyphs, found, at) <= found[at].from
+  prove found[at].to <= edge(marked.glyphs, found, at + 1)
+}
+
 proof fn cuts_rise(marked: MarkedText, word: Word, list: SyllableList) {
+  require word.from < word.to <= marked.glyphs.size, words.is_letter(marked.glyphs[word.from])
   claim if cuts_in(marked, word, list) is some(cuts) {
     (every cut in cuts { word.from < cut < word.to })
       and every at in 1..cuts.size { cuts[at - 1] < cuts[at] }
   }
+
+  slashes_rise(marked, word.from, word.to)
 }
 
 proof fn spans_cover(marked: MarkedText, list: SyllableList, found: [Word], count: Int) {

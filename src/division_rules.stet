@@ -4,13 +4,23 @@ part of syllables
 // A syllable's glyphs, which are those in `from..to`.
 pub spec data Span { from: Int, to: Int, ends_word: Bool }
 
+spec fn has_slash(marked: MarkedText, word: Word) -> Bool {
+  any at in word.from..word.to { marked.marks.get(at)?.slash is not none }
+}
+
+// Where the first slash before each of the letters in `from..to` was typed.
+spec fn slashes_in(marked: MarkedText, from: Int, to: Int) -> [Int] {
+  decreases to - from
+
+  if to <= from { return [] }
+  before = slashes_in(marked, from, to - 1)
+  if marked.marks.get(to - 1)?.slash is some(slash) { before + [Int(slash)] } else { before }
+}
+
 // The places in a word where its slashes divide it, or else the list does.
 spec fn cuts_in(marked: MarkedText, word: Word, list: SyllableList) -> List<Int>? {
   if not word.from <= word.to <= marked.glyphs.size { return none }
-  if any at in word.from..word.to { marked.marks[at].is_break } {
-    return range_list(word.from + 1, word.to)
-      .filter(at => marked.marks.get(at)?.is_break else false)
-  }
+  if has_slash(marked, word) { return slashes_in(marked, word.from + 1, word.to) }
 
   breaks = try list.breaks_in(marked.glyphs[word.from..word.to])
   breaks.map(offset => word.from + offset)
@@ -101,6 +111,12 @@ spec fn covers(places: [Span], end: Int) -> Bool {
     and (places.first()?.from else 0) == 0
     and (places.last()?.to else 0) == end
     and every at in 1..places.size { places[at - 1].to == places[at].from }
+}
+
+spec fn have_letters(glyphs: [Text], places: [Span]) -> Bool {
+  every span in places {
+    any at in span.from..span.to { glyphs.get(at) is some(glyph) and words.is_letter(glyph) }
+  }
 }
 
 // Says that `at` is between a dash and a word, where there are only signs that can open one.

@@ -7,6 +7,7 @@ proof fn brackets_are_silent(typed: [Text], open: Int, end: Int) {
   decreases end - open
   claim every at in open + 1..end { is_bracketed(typed, at) }
   claim sung(typed, end) == sung(typed, open)
+  claim slash_before(typed, end) == slash_before(typed, open)
 
   if end > open + 1 { brackets_are_silent(typed, open, end - 1) }
 }

@@ -69,10 +69,19 @@ spec fn is_after(typed: [Text], role: Role, at: Int) -> Bool {
   any mark in 0..at { role_at(typed, mark) == role and reaches(typed, mark, at) }
 }
 
+// How many glyphs are sung before the first slash that reaches `at`.
+spec fn slash_before(typed: [Text], at: Int) -> Int? {
+  claim (result is not none) == is_after(typed, :slash, at)
+
+  if at <= 0 or role_at(typed, at - 1) == :letter { return none }
+  if slash_before(typed, at - 1) is some(earlier) { return earlier }
+  if role_at(typed, at - 1) == :slash { sung(typed, at - 1).size } else { none }
+}
+
 // Says that `marks` has every mark that reaches `at`, and no other.
 spec fn are_marks_before(typed: [Text], at: Int, marks: GlyphMarks) -> Bool {
   marks.syllable.is_stressed == is_after(typed, :stress, at)
-    and marks.is_break == is_after(typed, :slash, at)
+    and marks.slash == slash_before(typed, at)
     and (marks.syllable.placement is not none) == is_after_placement(typed, at)
     and every mark in 0..at {
       if is_placement(typed, mark) and reaches(typed, mark, at) {

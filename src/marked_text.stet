@@ -1,7 +1,7 @@
 // Separates a half-line's marks from its text. Each mark belongs to the next letter:
 //
 //     ^       its syllable is stressed
-//     /       it begins a syllable, whatever the list says
+//     /       its syllable begins here, whatever the list says
 //     |       its syllable takes the first note of the ending
 //     <2>     its syllable takes that note, and <2-3> those notes
 part mark_rules, mark_proofs
@@ -10,16 +10,25 @@ import ./fitting { Marks, Placement }
 import ./problems { Problem }
 import ./words
 
-pub data GlyphMarks { syllable: Marks = Marks {}, is_break: Bool = false }
+// `slash` is the position of the glyph that comes after a letter's first slash. That may be an
+// apostrophe and not the letter itself, as in "ev/'ry".
+pub data GlyphMarks { syllable: Marks = Marks {}, slash: Size? = none }
 
 // `marks` has an item for each glyph.
 pub type MarkedText { pub readonly glyphs: List<Text>, pub readonly marks: List<GlyphMarks> }
   where glyphs.size == marks.size
   claim only_letters_are_marked(@glyphs, @marks)
+  claim every at, given in @marks { slash_reaches(@glyphs, given, at) }
 
 spec fn only_letters_are_marked(glyphs: [Text], marks: [GlyphMarks]) -> Bool {
   glyphs.size == marks.size
     and every at in 0..marks.size { words.is_letter(glyphs[at]) or marks[at] == GlyphMarks {} }
+}
+
+// Says that there's no letter between a slash and `at`.
+spec fn slash_reaches(glyphs: [Text], marks: GlyphMarks, at: Int) -> Bool {
+  slash = marks.slash else return true
+  slash <= at and words.has_no_letter(glyphs, slash, at)
 }
 
 fn parse_placement(text: Str) -> Placement? {
@@ -68,6 +77,8 @@ pub fn parse(half_line: Str) -> MarkedText {
     invariant 0 <= at <= typed.size and not is_bracketed(typed, at)
     invariant is_reading(typed, at, glyphs, marks)
     invariant only_letters_are_marked(glyphs, marks)
+    invariant every done, earlier in marks { slash_reaches(glyphs, earlier, done) }
+    invariant slash_reaches(glyphs, pending, glyphs.size)
     invariant are_marks_before(typed, at, pending)
     invariant is_awaiting_letter == needs_letter(typed, at)
     invariant has_trailing_mark == is_after_trailing_mark(typed, at)
@@ -85,7 +96,7 @@ pub fn parse(half_line: Str) -> MarkedText {
         is_awaiting_letter = true
       }
       "/" => {
-        pending.is_break = true
+        if pending.slash is none { pending.slash = glyphs.size }
         is_awaiting_letter = true
       }
       "|" => {

@@ -5,7 +5,7 @@ fn described(half_line: Str) -> Text {
   for at, marks in marked.marks {
     text.add(marked.glyphs[at])
     if marks.syllable.is_stressed { text.add("[stress]") }
-    if marks.is_break { text.add("[break]") }
+    if marks.slash is some(slash) { text.add("[slash at {slash}]") }
     if marks.syllable.placement is some(placed) { text.add("[{placed.first} to {placed.last}]") }
   }
 
@@ -14,7 +14,7 @@ fn described(half_line: Str) -> Text {
 
 test "each mark belongs to the next letter" {
   expect described("^bless/ed ^\"<2-3>Lord,\" <4>O")
-    == "b[stress]lesse[break]d \"L[stress][2 to 3]ord,\" O[4 to 4]"
+    == "b[stress]lesse[slash at 5]d \"L[stress][2 to 3]ord,\" O[4 to 4]"
 }
 
 test "a bar may stand apart, and leaves no extra space" {

@@ -19,17 +19,16 @@ fn breaks_in(marked: MarkedText, word: Word, list: SyllableList) -> List<Size>? 
   }
 
   marks = marked.marks[word.from..word.to]
-  if not marks.any(mark => mark.is_break) {
+  if not marks.any(mark => mark.slash is not none) {
     return list.breaks_in(marked.glyphs[word.from..word.to])
   }
 
   var breaks = List<Size>()
   for at in 1..marks.size {
     invariant breaks.map(offset => word.from + offset)
-      == range_list(word.from + 1, word.from + at)
-        .filter(cut => marked.marks.get(cut)?.is_break else false)
+      == slashes_in(marked, word.from + 1, word.from + at)
 
-    if marks[at].is_break { breaks.push(at) }
+    if marks[at].slash is some(slash) { breaks.push(slash - word.from) }
   }
 
   breaks
