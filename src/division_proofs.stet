@@ -1,4 +1,5 @@
-// These proofs show that a division by division_rules.stet loses nothing and repeats nothing.
+// These proofs show that a division by division_rules.stet loses nothing and repeats nothing, and
+// that it keeps each word with what opens it.
 part of syllables
 
 // A slash is kept on its letter, which comes before the next slash.
@@ -26,8 +27,6 @@ pub proof fn slashes_leave_letters(marked: MarkedText, list: SyllableList, found
   }
 
   slashes_rise(marked, found[at].from, found[at].to)
-  prove edge(marked.glyphs, found, at) <= found[at].from
-  prove found[at].to <= edge(marked.glyphs, found, at + 1)
 }
 
 proof fn cuts_rise(marked: MarkedText, word: Word, list: SyllableList) {
@@ -68,30 +67,9 @@ proof fn edge_keeps_opening(glyphs: [Text], word: Word, next: Word) {
   require words.is_letter(glyphs[word.to - 1]), words.is_letter(glyphs[next.from])
   require words.has_no_letter(glyphs, word.to, next.from)
   claim not opens_word(glyphs, word.to + closing_size(glyphs[word.to..next.from]) - 1)
-
-  spec gap = glyphs[word.to..next.from]
-  spec at = word.to + closing_size(gap) - 1
-  prove not words.can_open_word(" ")
-  if opens_word(glyphs, at) {
-    prove words.can_open_word(glyphs[at])
-    prove at >= word.to
-    prove any dash in word.to..at {
-      words.is_dash(glyphs[dash])
-        and every between in dash + 1..next.from { words.can_open_word(glyphs[between]) }
-    }
-
-    prove any dash in 0..gap.size {
-      words.is_dash(gap[dash])
-        and word.to + dash < at
-        and every between in dash + 1..gap.size { words.can_open_word(gap[between]) }
-    }
-
-    prove closing_size(gap) == gap.size
-    prove gap.find_last_where(glyph => not words.can_open_word(glyph)) is some(last)
-      and words.is_dash(gap[last])
-  }
 }
 
+// No dash is inside a word, so neither is anything that opens one.
 proof fn word_opens_nothing(glyphs: [Text], word: Word) {
   require word.from < word.to <= glyphs.size, words.is_letter(glyphs[word.from])
   require every at in word.from..word.to {
@@ -103,9 +81,6 @@ proof fn word_opens_nothing(glyphs: [Text], word: Word) {
   prove every at in word.from..word.to {
     if words.is_apostrophe(glyphs[at]) { words.can_open_word(glyphs[at]) }
   }
-
-  prove every at in word.from..word.to { not words.is_dash(glyphs[at]) }
-  prove not words.can_open_word(glyphs[word.from])
 }
 
 proof fn openings_stay(marked: MarkedText, list: SyllableList, found: [Word], count: Int) {

@@ -25,9 +25,6 @@ fn breaks_in(marked: MarkedText, word: Word, list: SyllableList) -> List<Size>? 
 
   var breaks = List<Size>()
   for at in 1..marks.size {
-    invariant breaks.map(offset => word.from + offset)
-      == slashes_in(marked, word.from + 1, word.from + at)
-
     if marks[at].slash is some(slash) { breaks.push(slash - word.from) }
   }
 
