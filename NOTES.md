@@ -1,7 +1,6 @@
 # Notes
 
 ## Open questions about the spec
-- **Which group sings a verse under `--only`?** A kept verse is to be "printed as in the full copy", but `--only 1,3` would then give A two verses running, against rule 6. So the first verse that's kept has its group from the full copy, and the rest take turns from there: `--only 1,3` gives A 1 and B 3, and `--only 2-3` gives B 2 and A 3. Should a part of a psalm always begin with A instead?
 - **Where does the `|` go in `evil —'tis`?** The rule for opening signs is given for a dash with no space. A dash that comes after a space already opens the next word, as in `evil | —tis`, so the copy has `evil | —'tis`, with the notes over the dash. Should it be `evil —| 'tis`?
 
 ## Rules that must always hold
@@ -18,10 +17,10 @@ They hold through the intonation and the flex. Where a `†` splits a first half
 9. An intonation is sung whole or not at all: one step to a syllable, in order, from the first syllable of a verse that's due one. It's never dropped unless I placed one of those syllables, or the half-line is flagged.
 10. If a pattern has no `intonation:` or `flex:` line, no rule about those changes its copy.
 11. The copy has all the words of every verse that's kept, in order, and none from a verse that I left out.
-12. A verse that I left out is never flagged, never changes the exit code, and isn't read by `--unlisted`.
+12. A verse that I left out is never flagged, and isn't read by `--unlisted`. It never changes the exit code, with two exceptions: it still refuses the file if it has an unusual line break, or a bad character that touches its number.
 13. Without `--only`, no rule about it changes any answer.
 14. Every verse that any `--only` names is kept, or the command is refused.
-15. A word is never parted from the apostrophe or quotation mark that opens it. After a hyphen or dash, that's any run of apostrophes and `" “ « ( [` that has nothing else in it.
+15. A word is never parted from the apostrophe or quotation mark that opens it. Apostrophes and `" “ « ( [` open a word where only they stand between a hyphen or dash and its first letter.
 16. A slash inside a word divides it where I typed it, and every syllable has a letter.
 
 ## Other rules
@@ -41,6 +40,7 @@ They hold through the intonation and the flex. Where a `†` splits a first half
 - A verse without exactly one `*` is flagged whole. A flagged verse still takes its group's turn.
 - Neither a heading nor a verse's number changes whose turn it is, so a file's second psalm may begin with B.
 - A verse's first word is its number, and isn't sung, if it looks like 4, 4., 4b, 23:4 or 1000. Other digits, and `&`, are words that the list must have.
+- Under `--only`, the first kept verse has its group from the full copy, and the rest take turns from there. So a later verse may not keep its group: `--only 1,3` gives A 1 and B 3.
 - For `--only`, a number may have any count of digits, and zeros at its start don't count. A line that's just a number, with no words after it, is a verse with no number, so it's always kept.
 - Several `--only` lists are taken together, in order. They're refused for the first item that's in the wrong form or runs backward, or else for the first that covers no verse, even with `--unlisted`. An empty item, as in `1,,2`, is in the wrong form.
 - A half-line is flagged if a mark has no syllable after it, if `^`, `/` or `<2>` is followed by a space, if a syllable has two placements or one in its middle, or if a `|` comes after another placement.
@@ -52,7 +52,7 @@ They hold through the intonation and the flex. Where a `†` splits a first half
 - A word that's listed with a hyphen inside an Indic conjunct isn't found.
 - `--unlisted` passes over a half-line only if its marks can't be read, and reports each one in order. In a verse without exactly one `*`, it takes each stretch between them, or the whole verse, for a half-line. If the pattern has a flex, it does the same at each `†`, there and in a half that's flagged for its `†`. No other flag hides a word from it, or is reported by it.
 - Each flag is repeated on standard error, with its line number, and with `flex`, `first half` or `second half` if the verse has two halves.
-- A file of no verses is refused, and so is any file with a control character, a text direction mark or bytes that aren't UTF-8, unless they're in a verse that's left out.
+- A file of no verses is refused, and so is any file with a control character, a text direction mark or bytes that aren't UTF-8, unless they're in a verse that's left out, and don't touch its number.
 - A line ends with LF or CR LF. A file is refused if any other kind of line break has text on both sides of it in a line. That holds even if the line begins with a verse that's left out, since the rest may be one that's kept. Runs of spaces and tabs become one space.
 - Zero-width spaces, word joiners and byte-order marks are dropped from every file, and soft hyphens from the verses and the pattern. So they neither divide a word nor part two.
 - A soft hyphen makes the list unusable if it's in a word or at its edge, but not if it's in a comment or stands by itself.

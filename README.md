@@ -131,7 +131,7 @@ prints this, and then the key:
 - The copy follows the file's order, and nothing marks a gap. Standard error still gives the file's own line numbers.
 - The first verse that's kept is due the intonation, and so is the first that's kept after each heading. `--canticle` intones all that are kept.
 - The first verse that's kept has the group that it has in the full copy, and the groups take turns from there. So after a gap, a verse may go to the other group, as in `--only 1,3`.
-- A verse that's left out is never flagged, and `--unlisted` doesn't read it.
+- A verse that's left out is never flagged, and `--unlisted` doesn't read it. It can still refuse the file, if it has an unusual line break, or a bad character that touches its number.
 
 A list in any other form is refused, and so is a range that runs backward, or an item that covers no verse of the file. The item is quoted, nothing is printed, and the exit code is 2. A range may run past the last verse.
 
@@ -179,7 +179,7 @@ The proofs cover choosing the verses and giving each syllable its notes. Reading
 - If it finds no word to print and no half-line to pass over, then every half-line's marks can be read, and each of its words has a slash or is found in the list.
 
 ## What's only tested
-- Reading the three files, looking a word up in the list, and recognizing a heading or a verse's number. The proofs also take on trust where each character ends, with its accents, and which characters count as letters, apostrophes, dashes and opening signs.
+- Reading the three files, refusing a soft hyphen in the list, looking a word up in the list, and recognizing a heading or a verse's number. The proofs also take on trust where each character ends, with its accents, and which characters count as letters, apostrophes, dashes and opening signs.
 - Reading and joining the lists of `--only`, finding a verse's last run of digits, and comparing two numbers. Also, that the copy is made from the lines that were kept, and begins with the group that was chosen. A test draws psalms and lists, and checks the copy, the flags and `--unlisted`.
 - Which fit is chosen when there are several. It's compared with a model that tries them all.
 - Printing the copy. A test draws psalms, melodies, intonations, flexes and widths at random, and proofreads the result. Every word, digit, hyphen, `†`, verse number, heading and group letter has to be there in order, with nothing else. Each syllable's notes have to begin in its column, and a row may be too wide only if it can't be split.

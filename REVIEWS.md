@@ -1,4 +1,5 @@
 # Reviews
+The bugs in the two reviews of 2027-01-09 have been mended, and the owner has settled their questions. README.md and NOTES.md say what holds today.
 
 ## 2027-01-09, after `--only` was added
 One small bug was found. No half-line that keeps the documented forms lost a word, or had a syllable on a wrong note.
