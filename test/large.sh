@@ -15,6 +15,9 @@ seq 25000 | sed 's/$/ The ^Lord is my ^shepherd; * I ^shall not ^want./' > verse
 seq 1 2 25000 | awk '{ print (NR % 2 ? "A" : "B"), $1 }' > expected
 awk '/^[AB] / { print $1, $2 }' out | cmp - expected
 
+# So they do if each has its own --only.
+"$PROGRAM" verses -s list -p tone $(seq 1 2 25000 | sort -rn | sed 's/^/--only=/') | cmp - out
+
 {
   seq 50000 | sed 's/.*/the ^Lord is my ^shepherd,/' | tr '\n' ' '
   echo '* I ^shall not ^want.'
@@ -45,3 +48,12 @@ seq 25000 | sed 's/$/ The Lord is my ^shepherd † my ^Lord; * I ^shall not ^wan
 } > verses
 "$PROGRAM" verses -s list -p tone --unlisted > out
 seq 50000 | sed 's/^/want/' | cmp - out
+
+# One verse of very many words joined by dashes, each with an opening sign and a slash.
+{
+  seq 50000 | sed "s|.*|“ev/'ry—|" | tr -d '\n'
+  echo "'^ev/'ry * I ^shall not ^want."
+} > verses
+"$PROGRAM" verses -s list -p tone --width 1 > out
+[ "$(grep -c "^ *“ev'ry—\$" out)" = 49999 ]
+grep -qF "| 'ev-'ry *" out
