@@ -4,21 +4,96 @@ import server/scenarios { CommandResult, run_command, start_command, write_file 
 import ./drawn
 import ./proofreader
 
-const tone = "first: c | ^d (c) ~c\nsecond: c | b c ^a (g) ~g\n"
-const list = """
-  the Lord is my shep-herd I shall not want he re-stor-eth soul
-  there-fore can lack noth-ing O lov-ing kind-ness good Name's sake for
+pub const tone = "first: c | ^d (c) ~c\nsecond: c | b c ^a (g) ~g\n"
+pub const flex_tone = "flex: c | ^c (a) ~a\n{tone}"
+pub const full_tone = "intonation: g a\n{flex_tone}"
+
+// Some tests rely on a word that this lacks, such as God, King, Zion, light or rock.
+pub const word_list = """
+  the Lord is my shep-herd there-fore can I lack noth-ing shall not want he re-stor-eth soul
+  all and art as be com-fort con-vert Da-vid doth e-vil ev-er Fa-ther fear for Ghost glo-ry good
+  hath him his hol-pen ho-ly Is-ra-el kind-ness lov-ing mag-ni-fy me mer-cy name Name's na-tions no
+  O peo-ple praise prom-ised re-gard-ed re-mem-ber re-mem-ber-ing rod sake ser-vant Son staff that
+  thou thy tis to trou-ble will with ye
 
   """
-const key = "\n\nKey: | leave the reciting note, ^ accent, ( ) extra note, ~ same syllable\n"
+
+pub const key = "\n\nKey: | leave the reciting note, ^ accent, ( ) extra note, ~ same syllable\n"
 const arguments = "verses -s list -p tone"
 
-fn with_verses(verses: Str, scene: fn()) {
-  scenarios.run(main, autostart: false, files: [("tone", tone), ("list", list)], () => {
-    write_file("verses", verses)
-    scene()
+fn with_files(verses: [u8], list: Str = word_list, pattern: Str = tone, scene: fn()) {
+  files: List<(Str, [u8])> = [("verses", verses), ("list", list), ("tone", pattern)]
+  scenarios.run(main, autostart: false, files: files, () => scene())
+}
+
+// Runs the command on a fresh machine, where its three files are named verses, list and tone.
+pub fn run_point(
+  verses: [u8],
+  options: Str = "",
+  list: Str = word_list,
+  pattern: Str = tone,
+) -> CommandResult {
+  var outcome = CommandResult {}
+  with_files(verses, list, pattern, () => { outcome = run_command("{arguments} {options}") })
+  outcome
+}
+
+pub fn refused(message: Str) -> CommandResult {
+  CommandResult { exit_code: 2, stderr: "point: {message}\n" }
+}
+
+test "a file that can't be used is named, and no copy is printed" with scenarios {
+  verses = "# Psalm 23"
+  expect run_point(verses) == refused("verses: there are no verses")
+  expect run_point(verses, list: "bless-ed\nblessed")
+    == refused("list:2: \"blessed\" is divided another way on line 1")
+  with_files(verses, () => {
+    expect run_command("gone -s list -p tone") == refused("gone: no such file or folder")
+    expect run_command("verses -s list -p list") == refused(
+      "list:1: expected \"first:\" or \"second:\", or an optional \"intonation:\" or \"flex:\""
+    )
   })
 }
+
+test "a reader that goes away ends the tool with 141" with scenarios {
+  with_files("my ^soul * I shall not ^want", () => {
+    process = start_command(arguments)
+    process.close_output()
+    expect process.wait_for_exit(1m) == 141
+  })
+}
+
+const examples = embed "../examples/"
+
+fn example(name: Str) -> Text {
+  (_, contents) = examples.first_where(file => file.0 == name) else panic("there's no such example")
+  contents.utf8_lossy()
+}
+
+test "each example gives its copy" with scenarios {
+  (verses, pattern, options, expected) = each(
+    ("psalm-23.txt", "tone-8.txt", "", "psalm-23-pointed.txt"),
+    ("psalm-117.txt", "tone-8-full.txt", "", "psalm-117-pointed.txt"),
+    ("psalm-23.txt", "tone-8-full.txt", "--only 2,5-6", "psalm-23-only.txt"),
+  )
+  expect run_point(example(verses), options, example("syllables.txt"), example(pattern))
+    == CommandResult { stdout: example(expected) }
+}
+
+// The tests below still use these, until each moves to its feature's file.
+fn with_verses(verses: Str, scene: fn()) { with_files(verses, () => scene()) }
+
+fn run_with(verses: Str, pattern: Str, options: Str = "") -> CommandResult {
+  write_file("verses", verses)
+  write_file("tone", pattern)
+  run_command(arguments + options)
+}
+
+const three_verses = """
+  1 The Lord is my ^shepherd; * therefore can I lack ^nothing.
+  2 He shall convert my ^soul, * for thou art ^with me.
+  3 I will fear no ^evil; * thy rod and thy staff ^comfort me.
+  """
 
 test "prints the choir's copy" with scenarios {
   verses = """
@@ -149,8 +224,6 @@ test "a long line wraps between words, and keeps its ending whole" with scenario
   })
 }
 
-const flex_tone = "flex: c | ^c (a) ~a\n{tone}"
-
 test "a † splits the first half, and each stretch is pointed or flagged alone" with scenarios {
   verses = """
     1 The Lord is my | shepherd†I shall not | want * I ^shall not ^want.
@@ -215,20 +288,6 @@ test "a half with a † too many is flagged whole, unless there's no flex" with 
     write_file("tone", flex_tone)
     expect run_command(arguments) == CommandResult { exit_code: 1, stdout: expected + key, stderr }
   })
-}
-
-const praise_list = """
-  the Lord is my shep-herd there-fore can I lack noth-ing O praise him all ye na-tions peo-ple for
-  he hath re-gard-ed re-mem-ber-ing his mer-cy hol-pen ser-vant Is-ra-el as prom-ised ev-er and
-  ho-ly name soul doth mag-ni-fy Da-vid re-mem-ber trou-ble good glo-ry be to Fa-ther Son Ghost
-  """
-const full_tone = "intonation: g a\n{flex_tone}"
-
-fn run_with(verses: Str, pattern: Str, options: Str = "") -> CommandResult {
-  write_file("verses", verses)
-  write_file("list", praise_list)
-  write_file("tone", pattern)
-  run_command(arguments + options)
 }
 
 test "a psalm opens with its intonation, and a long verse has a flex" with scenarios {
@@ -677,16 +736,6 @@ test "a bad item of --only is quoted, and nothing is printed" with scenarios {
   })
 }
 
-const three_verses = """
-  1 The Lord is my ^shepherd; * therefore can I lack ^nothing.
-  2 He shall convert my ^soul, * for thou art ^with me.
-  3 I will fear no ^evil; * thy rod and thy staff ^comfort me.
-  """
-const comfort_list = """
-  the Lord is my shep-herd there-fore can I lack noth-ing he shall con-vert soul
-  for thou art with me will fear no e-vil thy rod and staff com-fort that tis
-  """
-
 test "every --only counts" with scenarios {
   expected = """
          c              | ^d   c
@@ -700,7 +749,6 @@ test "every --only counts" with scenarios {
            for | thou art with me.
     """
   with_verses(three_verses, () => {
-    write_file("list", comfort_list)
     expect run_command("{arguments} --only 2 --only 1-2 --only 1")
       == CommandResult { stdout: expected + key }
     expect labels(run_command("{arguments} --only 1 --only 3").stdout) == "A 1, B 3"
@@ -758,6 +806,8 @@ test "several lists are kept or refused just as one is that joins them" (seed: u
   items = List.filled_by(2 + rng.below(3), _ => choices[rng.below(choices.size)])
   command = arguments + each("", " --unlisted")
   with_verses(three_verses, () => {
+    // This lacks words of verses 2 and 3, so the flags and --unlisted show which were kept.
+    write_file("list", "the Lord is my shep-herd there-fore can I lack noth-ing he shall soul for")
     expect run_command(command + only_options(edit rng, items))
       == run_command("{command} --only {items.join(",")}")
   })
@@ -906,11 +956,11 @@ test "a soft hyphen anywhere in the list is refused if it's in a word, and else 
 }
 
 test "--unlisted prints each missing word once, in a form that the list accepts" with scenarios {
-  with_verses("1 'Tis my God, * my GOD’s Zi/on\n2 My god * is my ^King.", () => {
+  with_verses("1 'Twas my God, * my GOD’s Zi/on\n2 My god * is my ^King.", () => {
     missing = run_command("{arguments} --unlisted")
-    expect missing == CommandResult { stdout: "Tis\nGod\nGOD’s\nKing\n" }
+    expect missing == CommandResult { stdout: "Twas\nGod\nGOD’s\nKing\n" }
 
-    write_file("list", list + missing.stdout)
+    write_file("list", word_list + missing.stdout)
     expect run_command("{arguments} --unlisted") == CommandResult {}
   })
 }
@@ -1051,23 +1101,6 @@ test "--unlisted takes each stretch between †s for a half-line, if there's a f
   })
 }
 
-fn refused(message: Str) -> CommandResult {
-  CommandResult { exit_code: 2, stderr: "point: {message}\n" }
-}
-
-test "a file that can't be used is named, and no copy is printed" with scenarios {
-  with_verses("# Psalm 23", () => {
-    expect run_command(arguments) == refused("verses: there are no verses")
-    expect run_command("gone -s list -p tone") == refused("gone: no such file or folder")
-    expect run_command("verses -s list -p list") == refused(
-      "list:1: expected \"first:\" or \"second:\", or an optional \"intonation:\" or \"flex:\""
-    )
-
-    write_file("list", "bless-ed\nblessed")
-    expect run_command(arguments) == refused("list:2: \"blessed\" is divided another way on line 1")
-  })
-}
-
 test "--canticle is refused if the pattern has no intonation" with scenarios {
   with_verses("my ^soul * I shall not ^want", () => {
     expect run_command("{arguments} --canticle{each("", " --unlisted")}")
@@ -1089,7 +1122,6 @@ test "a comment after a melody is refused, and isn't sung" with scenarios {
 
 test "a look-alike of a sign is refused, and isn't taken for part of a pitch" with scenarios {
   with_verses(three_verses, () => {
-    write_file("list", comfort_list)
     write_file("tone", "# Tone 8\nfirst: c | ˆd (c) ˜c\nsecond: c | b c ^a (g) ~g\n")
     expect run_command(arguments + each("", " --unlisted"))
       == refused("tone:2: \"ˆd\" has a look-alike of a sign: type ^ in place of ˆ")
@@ -1131,7 +1163,7 @@ test "a soft hyphen doesn't split a word, and an invisible line takes no turn" w
 test "a soft hyphen in a word of the list is refused" with scenarios {
   advice = "has a soft hyphen: type - in its place, or delete it"
   with_verses(three_verses, () => {
-    write_file("list", "# Psalm 23\n{comfort_list.replace("shep-herd", "shep\u{ad}herd")}")
+    write_file("list", "# Psalm 23\n{word_list.replace("shep-herd", "shep\u{ad}herd")}")
     expect run_command(arguments + each("", " --unlisted"))
       == refused("list:2: \"shep\u{ad}herd\" {advice}")
   })
@@ -1145,7 +1177,7 @@ test "a soft hyphen does no harm in a comment, a verse or the pattern" with scen
            therefore can | I lack noth-ing.
     """
   with_verses("1 The Lord is my ^shep\u{ad}herd; * therefore can I lack ^nothing.", () => {
-    write_file("list", "# Sylla\u{ad}bles\n{comfort_list.replace("noth-", "noth\u{200b}-")}")
+    write_file("list", "# Sylla\u{ad}bles\n{word_list.replace("noth-", "noth\u{200b}-")}")
     write_file("tone", "# Type ^ and ~, not ˆ and ˜\n{tone.replace("second", "sec\u{ad}ond")}")
     expect run_command(arguments) == CommandResult { stdout: expected + key }
   })
@@ -1174,7 +1206,6 @@ test "after a dash, the bar comes before what opens the next word" with scenario
            “I will fear no evil—”| thou art with me.
     """
   with_verses(verses, () => {
-    write_file("list", comfort_list)
     expect run_command(arguments) == CommandResult { stdout: expected + key }
   })
 }
@@ -1194,7 +1225,6 @@ test "after a dash, a row breaks before what opens the next word" with scenarios
            | staff that com-fort me.
     """
   with_verses(verse, () => {
-    write_file("list", comfort_list)
     expect run_command("{arguments} --width 30") == CommandResult { stdout: expected + key }
   })
 }
@@ -1216,53 +1246,6 @@ test "a slash divides a word on the side of the apostrophe where it was typed" w
            therefore can | I lack noth-ing.
     """
   with_verses(verses, () => {
-    write_file("list", comfort_list)
     expect run_command(arguments) == CommandResult { stdout: expected + key }
-  })
-}
-
-test "a reader that goes away ends the tool with 141" with scenarios {
-  with_verses("my ^soul * I shall not ^want", () => {
-    process = start_command(arguments)
-    process.close_output()
-    expect process.wait_for_exit(1m) == 141
-  })
-}
-
-const example_verses: [u8] = embed "../examples/psalm-23.txt"
-const example_list: [u8] = embed "../examples/syllables.txt"
-const example_tone: [u8] = embed "../examples/tone-8.txt"
-const example_copy: Str = embed "../examples/psalm-23-pointed.txt"
-
-test "the example psalm gives the example copy" with scenarios {
-  with_verses("", () => {
-    write_file("verses", example_verses)
-    write_file("list", example_list)
-    write_file("tone", example_tone)
-    expect run_command(arguments) == CommandResult { stdout: example_copy }
-  })
-}
-
-const intoned_verses: [u8] = embed "../examples/psalm-117.txt"
-const intoned_tone: [u8] = embed "../examples/tone-8-full.txt"
-const intoned_copy: Str = embed "../examples/psalm-117-pointed.txt"
-
-test "the example of an intonation and a flex gives its copy" with scenarios {
-  with_verses("", () => {
-    write_file("verses", intoned_verses)
-    write_file("list", example_list)
-    write_file("tone", intoned_tone)
-    expect run_command(arguments) == CommandResult { stdout: intoned_copy }
-  })
-}
-
-const excerpt_copy: Str = embed "../examples/psalm-23-only.txt"
-
-test "the example of --only gives its copy" with scenarios {
-  with_verses("", () => {
-    write_file("verses", example_verses)
-    write_file("list", example_list)
-    write_file("tone", intoned_tone)
-    expect run_command("{arguments} --only 2,5-6") == CommandResult { stdout: excerpt_copy }
   })
 }
