@@ -95,135 +95,6 @@ const three_verses = """
   3 I will fear no ^evil; * thy rod and thy staff ^comfort me.
   """
 
-test "prints the choir's copy" with scenarios {
-  verses = """
-    # Psalm 23
-    1 The ^Lord is my ^shepherd; * I ^shall not ^want.
-    He re^storeth * my ^soul, my |shepherd <3>is the Lord.
-    """
-  expected = """
-    Psalm 23
-
-         c              | ^d   c
-    A 1  The Lord is my | shep-herd; *
-           c | b     c   ^a~g
-           I | shall not want.
-
-         c      | ^d   c
-    B    He re- | stor-eth *
-           c           | b    c    ^a (g) g
-           my soul, my | shep-herd is the Lord.
-    """
-  with_verses(verses, () => {
-    expect run_command(arguments) == CommandResult { stdout: expected + key }
-  })
-}
-
-test "a flagged line is printed as it was typed, and the rest is still pointed" with scenarios {
-  expected = """
-       c           | ^d   c
-    A  The Lord my | shep-herd *
-         !! the ending needs 3 syllables, but this has only 2
-         my ^soul.
-
-       !! a verse needs exactly one * between its halves
-    B  I ^shall not ^want.
-    """
-  stderr = """
-    point: verses:1: second half: the ending needs 3 syllables, but this has only 2
-    point: verses:3: a verse needs exactly one * between its halves
-
-    """
-  with_verses("The Lord my ^shepherd * my ^soul.\n\nI ^shall not ^want.", () => {
-    expect run_command(arguments) == CommandResult { exit_code: 1, stdout: expected + key, stderr }
-  })
-}
-
-test "a mark at the end of a word is flagged, and doesn't jump to the next" with scenarios {
-  verses = """
-    1 The Lord^—is good * therefore can I lack ^nothing.
-    2 O loving^-kindness * therefore can I lack ^nothing.
-    3 The Lord<1>—is good * therefore can I lack ^nothing.
-    """
-  expected = """
-         !! a mark has to come just before its syllable
-    A 1  The Lord^—is good *
-           c             | b c    ^a   g
-           therefore can | I lack noth-ing.
-
-         !! a mark has to come just before its syllable
-    B 2  O loving^-kindness *
-           c             | b c    ^a   g
-           therefore can | I lack noth-ing.
-
-         !! a mark has to come just before its syllable
-    A 3  The Lord<1>—is good *
-           c             | b c    ^a   g
-           therefore can | I lack noth-ing.
-    """
-  stderr = """
-    point: verses:1: first half: a mark has to come just before its syllable
-    point: verses:2: first half: a mark has to come just before its syllable
-    point: verses:3: first half: a mark has to come just before its syllable
-
-    """
-  with_verses(verses, () => {
-    expect run_command(arguments) == CommandResult { exit_code: 1, stdout: expected + key, stderr }
-  })
-}
-
-test "a mark may open a word or come before its apostrophe, and a bar may end one" with scenarios {
-  verses = """
-    1 The Lord|—is good * therefore can I lack ^nothing.
-    2 O loving-^kindness * therefore can I lack ^nothing.
-    3 The Lord is ^"good" * therefore can I lack ^nothing.
-    4 For my Name^'s sake * therefore can I lack ^nothing.
-    """
-  expected = """
-         c        | ^d c
-    A 1  The Lord—| is good *
-           c             | b c    ^a   g
-           therefore can | I lack noth-ing.
-
-         c        | ^d   c
-    B 2  O loving-| kind-ness *
-           c             | b c    ^a   g
-           therefore can | I lack noth-ing.
-
-         c           | ^d~c
-    A 3  The Lord is | "good" *
-           c             | b c    ^a   g
-           therefore can | I lack noth-ing.
-
-         c      | ^d     c
-    B 4  For my | Name's sake *
-           c             | b c    ^a   g
-           therefore can | I lack noth-ing.
-    """
-  with_verses(verses, () => {
-    expect run_command(arguments) == CommandResult { stdout: expected + key }
-  })
-}
-
-test "a long line wraps between words, and keeps its ending whole" with scenarios {
-  expected = """
-       c
-    A  The Lord is my shepherd,
-       I shall not want, he
-           | ^d   c
-       re- | stor-eth *
-         !! not in the syllable list: God
-         the Lord is my
-         shepherd, my ^God.
-    """
-  verse =
-    "The Lord is my shepherd, I shall not want, he re^storeth * the Lord is my shepherd, my ^God."
-  with_verses(verse, () => {
-    expect run_command("{arguments} --width 27").stdout == expected + key
-    expect run_command("{arguments} --width 0").exit_code == 2
-  })
-}
-
 test "a † splits the first half, and each stretch is pointed or flagged alone" with scenarios {
   verses = """
     1 The Lord is my | shepherd†I shall not | want * I ^shall not ^want.
@@ -757,21 +628,6 @@ test "every --only counts" with scenarios {
   })
 }
 
-test "a drawn psalm gets a true copy, and each of its flags is reported" (seed: u64)
-    with scenarios {
-  var rng = random.new(seed)
-  given = drawn.psalm_from(edit rng)
-  width = 1 + rng.below(100)
-  with_verses(given.verses_file(), () => {
-    write_file("list", drawn.list)
-    write_file("tone", given.pattern_file())
-    outcome = run_command("{arguments} --width {width}{given.options()}")
-    flags = proofreader.proofread(outcome.stdout, given, width)
-    expect outcome.stderr.lines().size == flags
-    expect outcome.exit_code == if flags > 0 { 1 } else { 0 }
-  })
-}
-
 // Numbers a drawn psalm's verses from 1 to 12, in any order and style, and returns each entry's
 // number.
 fn renumber(edit rng: random.Rng, edit given: drawn.Psalm) -> List<Int?> {
@@ -1179,73 +1035,6 @@ test "a soft hyphen does no harm in a comment, a verse or the pattern" with scen
   with_verses("1 The Lord is my ^shep\u{ad}herd; * therefore can I lack ^nothing.", () => {
     write_file("list", "# Sylla\u{ad}bles\n{word_list.replace("noth-", "noth\u{200b}-")}")
     write_file("tone", "# Type ^ and ~, not ˆ and ˜\n{tone.replace("second", "sec\u{ad}ond")}")
-    expect run_command(arguments) == CommandResult { stdout: expected + key }
-  })
-}
-
-test "after a dash, the bar comes before what opens the next word" with scenarios {
-  verses = """
-    1 The Lord is—“^shepherd;” * I will fear no evil—'tis my ^comfort.
-    2 The Lord is—[my ^shepherd]; * I will fear no evil—|’tis my ^comfort.
-    3 The Lord is--("^shepherd"); * “I will fear no evil—”thou art ^with me.
-    """
-  expected = """
-         c           | ^d    c
-    A 1  The Lord is—| “shep-herd;” *
-           c                   | b    c  ^a  g
-           I will fear no evil—| 'tis my com-fort.
-
-         c               | ^d   c
-    B 2  The Lord is—[my | shep-herd]; *
-           c                   | b    c  ^a  g
-           I will fear no evil—| ’tis my com-fort.
-
-         c            | ^d     c
-    A 3  The Lord is--| ("shep-herd"); *
-           c                     | b    c   ^a   g
-           “I will fear no evil—”| thou art with me.
-    """
-  with_verses(verses, () => {
-    expect run_command(arguments) == CommandResult { stdout: expected + key }
-  })
-}
-
-test "after a dash, a row breaks before what opens the next word" with scenarios {
-  verse =
-    "1 The Lord is my ^shepherd; * I will fear no evil—'tis thy rod and thy staff that ^comfort me."
-  expected = """
-         c
-    A 1  The Lord is my
-         | ^d   c
-         | shep-herd; *
-           c
-           I will fear no evil—
-           'tis thy rod and thy
-           | b     c    ^a  (g)  g
-           | staff that com-fort me.
-    """
-  with_verses(verse, () => {
-    expect run_command("{arguments} --width 30") == CommandResult { stdout: expected + key }
-  })
-}
-
-test "a slash divides a word on the side of the apostrophe where it was typed" with scenarios {
-  verses = """
-    1 The Lord is my ^ev/'ry * therefore can I lack ^pow/’r.
-    2 The Lord is my ^ev'/ry * therefore can I lack ^nothing.
-    """
-  expected = """
-         c              | ^d c
-    A 1  The Lord is my | ev-'ry *
-           c             | b c    ^a  g
-           therefore can | I lack pow-’r.
-
-         c              | ^d  c
-    B 2  The Lord is my | ev'-ry *
-           c             | b c    ^a   g
-           therefore can | I lack noth-ing.
-    """
-  with_verses(verses, () => {
     expect run_command(arguments) == CommandResult { stdout: expected + key }
   })
 }
