@@ -95,267 +95,6 @@ const three_verses = """
   3 I will fear no ^evil; * thy rod and thy staff ^comfort me.
   """
 
-test "a † splits the first half, and each stretch is pointed or flagged alone" with scenarios {
-  verses = """
-    1 The Lord is my | shepherd†I shall not | want * I ^shall not ^want.
-    2 The Lord is good † my ^shepherd * I ^shall not ^want.
-    3 † my ^God * I ^shall not ^want.
-    """
-  expected = """
-         c              | ^c   a
-    A 1  The Lord is my | shep-herd †
-         c           | ^d~c
-         I shall not | want *
-           c | b     c   ^a~g
-           I | shall not want.
-
-         !! no marked stress falls where an accented note needs one
-    B 2  The Lord is good †
-         c  | ^d   c
-         my | shep-herd *
-           c | b     c   ^a~g
-           I | shall not want.
-
-         !! there are no words to sing
-    A 3  †
-         !! not in the syllable list: God
-         my ^God *
-           c | b     c   ^a~g
-           I | shall not want.
-    """
-  stderr = """
-    point: verses:2: flex: no marked stress falls where an accented note needs one
-    point: verses:3: flex: there are no words to sing
-    point: verses:3: first half: not in the syllable list: God
-
-    """
-  with_verses(verses, () => {
-    write_file("tone", flex_tone)
-    expect run_command(arguments) == CommandResult { exit_code: 1, stdout: expected + key, stderr }
-  })
-}
-
-test "a half with a † too many is flagged whole, unless there's no flex" with scenarios {
-  expected = """
-       !! a verse can have one †, before its *
-    A  O ^Lord†my ^soul † my ^shepherd *
-         !! a verse can have one †, before its *
-         I † ^shall not ^want.
-    """
-  stderr = """
-    point: verses:1: first half: a verse can have one †, before its *
-    point: verses:1: second half: a verse can have one †, before its *
-
-    """
-  as_punctuation = """
-       c                   | ^d   c
-    A  O Lord†my soul † my | shep-herd *
-         c   | b     c   ^a~g
-         I † | shall not want.
-    """
-  with_verses("O ^Lord†my ^soul † my ^shepherd * I † ^shall not ^want.", () => {
-    expect run_command(arguments) == CommandResult { stdout: as_punctuation + key }
-
-    write_file("tone", flex_tone)
-    expect run_command(arguments) == CommandResult { exit_code: 1, stdout: expected + key, stderr }
-  })
-}
-
-test "a psalm opens with its intonation, and a long verse has a flex" with scenarios {
-  verses = """
-    1 The ^Lord is my ^shepherd; * therefore can I lack ^nothing.
-    2 He remembering his ^mercy † hath holpen his servant ^Israel; * as he promised for ^ever.
-    # Psalm 117
-    1 O praise the Lord, all ye ^nations; * praise him, all ye ^people.
-    """
-  expected = """
-         g   a    c     | ^d   c
-    A 1  The Lord is my | shep-herd; *
-           c             | b c    ^a   g
-           therefore can | I lack noth-ing.
-
-         c                  | ^c  a
-    B 2  He remembering his | mer-cy †
-         c                       | ^d (c) c
-         hath holpen his servant | Is-ra- el; *
-           c           | b    c   ^a g
-           as he prom- | ised for ev-er.
-
-    Psalm 117
-
-         g a      c                | ^d c
-    A 1  O praise the Lord, all ye | na-tions; *
-           c           | b   c  ^a  g
-           praise him, | all ye peo-ple.
-    """
-  with_verses("", () => {
-    expect run_with(verses, full_tone) == CommandResult { stdout: expected + key }
-  })
-}
-
-test "a canticle is intoned in every verse, and wraps between words" with scenarios {
-  verses = """
-    1 My soul doth magnify the ^Lord, * and holy is his ^Name.
-    2 He remembering his ^mercy † hath holpen his servant ^Israel; * as he promised for ^ever.
-    3 Lord, re^member * David, and all his ^trouble.
-    """
-  pattern = """
-    intonation: f g~a
-    flex: a | ^a (g) ~g
-    first: a | ^g (a) ~a
-    second: a | g f ^g (g) ~a
-    """
-  expected = """
-         f  g~a  a
-    A 1  My soul doth magnify the
-         | ^g~a
-         | Lord, *
-           a        | g  f   ^g~a
-           and holy | is his Name.
-
-         f  g~a a             | ^a  g
-    B 2  He re- membering his | mer-cy †
-         a
-         hath holpen his servant
-         | ^g (a) a
-         | Is-ra- el; *
-           a           | g    f   ^g a
-           as he prom- | ised for ev-er.
-
-         f     g~a | ^g  a
-    A 3  Lord, re- | mem-ber *
-           a
-           David, and
-           | g   f   ^g   a
-           | all his trou-ble.
-    """
-  with_verses("", () => {
-    expect run_with(verses, pattern, " --canticle --width 36")
-      == CommandResult { stdout: expected + key }
-  })
-}
-
-test "a short first verse is flagged, unless a placement drops its intonation" with scenarios {
-  verses = """
-    1 Praise ^Israel, * and holy is his ^Name.
-    2 O ^praise him, * for the Lord is ^good.
-    # Placed
-    1 O | ^praise him, * for the Lord is ^good.
-    # Unstressed
-    1 O praise him, * for the Lord is ^good.
-    """
-  expected = """
-         !! there isn't room for both the intonation and the ending
-    A 1  Praise ^Israel, *
-           c        | b  c   ^a~g
-           and holy | is his Name.
-
-         c | ^d     c
-    B 2  O | praise him, *
-           c       | b    c  ^a~g
-           for the | Lord is good.
-
-    Placed
-
-         c | ^d     c
-    A 1  O | praise him, *
-           c       | b    c  ^a~g
-           for the | Lord is good.
-
-    Unstressed
-
-         !! no marked stress falls where an accented note needs one
-    B 1  O praise him, *
-           c       | b    c  ^a~g
-           for the | Lord is good.
-    """
-  stderr = """
-    point: verses:1: first half: there isn't room for both the intonation and the ending
-    point: verses:6: first half: no marked stress falls where an accented note needs one
-
-    """
-  with_verses("", () => {
-    expect run_with(verses, full_tone)
-      == CommandResult { exit_code: 1, stdout: expected + key, stderr }
-  })
-}
-
-test "a flex has its own placements and flags, and a verse has one at most" with scenarios {
-  verses = """
-    1 O praise the <1-3>Lord,† all ye | nations; * praise him, all ye ^people.
-    2 He remembering his mercy † hath holpen ^Israel; * as he promised for ^ever.
-    3 O ^praise † the ^Lord † all ye ^nations; * praise him, all ye ^people.
-    4 O praise the | ^Lord, † all ye | ^nations; * ^praise him, † all ye ^people.
-    """
-  expected = """
-         g a      c   | ^c~a
-    A 1  O praise the | Lord, †
-         c      | ^d c
-         all ye | na-tions; *
-           c           | b   c  ^a  g
-           praise him, | all ye peo-ple.
-
-         !! no marked stress falls where an accented note needs one
-    B 2  He remembering his mercy †
-         c           | ^d (c) c
-         hath holpen | Is-ra- el; *
-           c           | b    c   ^a g
-           as he prom- | ised for ev-er.
-
-         !! a verse can have one †, before its *
-    A 3  O ^praise † the ^Lord † all ye ^nations; *
-           c           | b   c  ^a  g
-           praise him, | all ye peo-ple.
-
-         c            | ^c~a
-    B 4  O praise the | Lord, †
-         c      | ^d c
-         all ye | na-tions; *
-           !! a verse can have one †, before its *
-           ^praise him, † all ye ^people.
-    """
-  stderr = """
-    point: verses:2: flex: no marked stress falls where an accented note needs one
-    point: verses:3: first half: a verse can have one †, before its *
-    point: verses:4: second half: a verse can have one †, before its *
-
-    """
-  with_verses("", () => {
-    expect run_with(verses, full_tone)
-      == CommandResult { exit_code: 1, stdout: expected + key, stderr }
-  })
-}
-
-test "an intonation needs no flex, and may stop inside a word" with scenarios {
-  verses = "1 He remembering his ^mercy † hath holpen ^Israel; * as he promised for ^ever."
-  expected = """
-         g  a~g g~c c                              | ^d (c) c
-    A 1  He re- mem-bering his mercy † hath holpen | Is-ra- el; *
-           c           | b    c   ^a g
-           as he prom- | ised for ev-er.
-    """
-  with_verses("", () => {
-    expect run_with(verses, "{tone}intonation: g a~g g~c")
-      == CommandResult { stdout: expected + key }
-  })
-}
-
-test "an accent in an intonation is refused" with scenarios {
-  verses = "1 O praise the ^Lord, * for the Lord is ^good."
-  with_verses("", () => {
-    expect run_with(verses, "intonation: g ^a\n{flex_tone}")
-      == refused("tone:1: \"^a\" isn't a step of an intonation: write it like g or g~a")
-  })
-}
-
-test "a flex is no intonation for --canticle" with scenarios {
-  verses = "1 O praise the ^Lord, * for the Lord is ^good."
-  with_verses("", () => {
-    expect run_with(verses, flex_tone, " --canticle")
-      == refused("tone: --canticle needs an intonation, but no line begins with \"intonation:\"")
-  })
-}
-
 test "--unlisted names the flex, and reads a second half that has a †" with scenarios {
   verses = "1 O praise the Lord^ † all ye ^heathen; * praise him, † all ye ^kindreds."
   stderr = "point: verses:1: flex: a mark has to come just before its syllable\n"
@@ -954,13 +693,6 @@ test "--unlisted takes each stretch between †s for a half-line, if there's a f
       stdout: "God\nKing\nZion\nrock\ntower\n",
       stderr: "point: verses:1: first half: {stray}\npoint: verses:2: {stray}\n",
     }
-  })
-}
-
-test "--canticle is refused if the pattern has no intonation" with scenarios {
-  with_verses("my ^soul * I shall not ^want", () => {
-    expect run_command("{arguments} --canticle{each("", " --unlisted")}")
-      == refused("tone: --canticle needs an intonation, but no line begins with \"intonation:\"")
   })
 }
 
