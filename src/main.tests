@@ -9,10 +9,10 @@ pub const full_tone = "intonation: g a\n{flex_tone}"
 // Some tests rely on a word that this lacks, such as God, King, Zion, light or rock.
 pub const word_list = """
   the Lord is my shep-herd there-fore can I lack noth-ing shall not want he re-stor-eth soul
-  all and art as be com-fort con-vert Da-vid doth e-vil ev-er Fa-ther fear for Ghost glo-ry good
-  hath him his hol-pen ho-ly Is-ra-el kind-ness lov-ing mag-ni-fy me mer-cy name Name's na-tions no
-  O peo-ple praise prom-ised re-gard-ed re-mem-ber re-mem-ber-ing rod sake ser-vant Son staff that
-  thou thy tis to trou-ble will with ye
+  all and are art as be bless-ed com-fort con-vert Da-vid doth ev-er e-vil Fa-ther fear for Ghost
+  glo-ry good hath him his hol-pen ho-ly in Is-ra-el kind-ness lov-ing mag-ni-fy me mer-ci-ful
+  mer-cy name Name's na-tions no O of peo-ple praise prom-ised re-gard-ed re-mem-ber re-mem-ber-ing
+  rod sake sanc-tu-ar-y ser-vant Son staff that thou thy tis to trou-ble will with ye
 
   """
 
@@ -51,6 +51,12 @@ test "a file that can't be used is named, and no copy is printed" with scenarios
       "list:1: expected \"first:\" or \"second:\", or an optional \"intonation:\" or \"flex:\""
     )
   })
+}
+
+test "a word that's divided two ways is refused, whatever its case" with scenarios {
+  verse = "1 The Lord is my ^shepherd; * therefore can I lack ^nothing."
+  expect run_point(verse, list: "the Lord is my shep-herd\nbless-ed are they\nBlessed\n")
+    == refused("list:3: \"Blessed\" is divided another way on line 2")
 }
 
 test "a reader that goes away ends the tool with 141" with scenarios {

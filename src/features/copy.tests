@@ -46,6 +46,31 @@ test "a flagged line is printed as it was typed, and the rest is still pointed" 
     == CommandResult { exit_code: 1, stdout: expected + key, stderr }
 }
 
+test "an ending may have two accents, and each needs a stress" with scenarios {
+  verses = """
+    1 He hath holpen his ^servant ^Israel; * and ^holy is his ^Name.
+    2 The Lord is ^merciful for ^ever; * O ^praise the ^Lord.
+    """
+  pattern = "first: d | ^f (e) e ^d (e) ~e\nsecond: d | ^e (d) (d) d ^c (b) ~b\n"
+  expected = """
+         d                  | ^f  e    ^d (e) e
+    A 1  He hath holpen his | ser-vant Is-ra- el; *
+           d   | ^e (d) (d) d   ^c~b
+           and | ho-ly  is  his Name.
+
+         !! no marked stress falls where an accented note needs one
+    B 2  The Lord is ^merciful for ^ever; *
+           d | ^e     d   ^c~b
+           O | praise the Lord.
+    """
+  stderr = """
+    point: verses:2: first half: no marked stress falls where an accented note needs one
+
+    """
+  expect run_point(verses, pattern: pattern)
+    == CommandResult { exit_code: 1, stdout: expected + key, stderr }
+}
+
 test "a long line wraps between words, and keeps its ending whole" with scenarios {
   expected = """
        c

@@ -5,6 +5,22 @@ import server/scenarios { CommandResult }
 import ../drawn
 import ../main { key, refused, run_point, tone, word_list }
 
+test "a file may have a byte-order mark, CR LF, tabs and separate accents" with scenarios {
+  verses =
+    "\u{feff}# Psalmus 116\r\n\r\n1\tLaudáte  ^DO\u{301}MINUM * laudáte eum omnes ^pópuli.\r\n"
+  list = "lau-dá-te Dó-mi-num\r\ne-um om-nes pó-pu-li\r\n"
+  pattern = "first: c | ^d (c) ~c\r\nsecond: c | b c ^a (g) ~g\r\n"
+  expected = """
+    Psalmus 116
+
+         c       | ^d (c) c
+    A 1  Laudáte | DO\u{301}-MI- NUM *
+           c           | b  c   ^a (g) g
+           laudáte eum | om-nes pó-pu- li.
+    """
+  expect run_point(verses, list: list, pattern: pattern) == CommandResult { stdout: expected + key }
+}
+
 test "a word processor's line break doesn't hide a verse in the heading above it" with scenarios {
   verse = "my ^soul * I shall not ^want"
   expect run_point("# Psalm 23\u{2028}1 {verse}\n2 {verse}")
@@ -33,6 +49,21 @@ test "a character that can't be printed does no harm in a verse that's left out"
   // With the character in its number, there's no telling which verse it is.
   expect run_point(concat(["1 {verse}\n2", [byte], " {verse}"]), "--only 1")
     == refused("verses:2: {reason}")
+}
+
+test "a kept verse keeps its group when the one that's left out has a control character"
+    with scenarios {
+  verses = """
+    1 The Lord is my\u{1b} ^shepherd; * therefore can I lack ^nothing.
+    2 O praise the ^Lord, * for he is ^merciful.
+    """
+  expected = """
+         c            | ^d~c
+    B 2  O praise the | Lord, *
+           c   | b  c  ^a  (g) g
+           for | he is mer-ci- ful.
+    """
+  expect run_point(verses, "--only 2") == CommandResult { stdout: expected + key }
 }
 
 test "a soft hyphen doesn't split a word, and an invisible line takes no turn" with scenarios {
