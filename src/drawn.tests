@@ -61,16 +61,19 @@ const mistakes: List<Text> = [
 const numbers: List<Text> = ["", "", "4", "12.", "4b", "119:105"]
 const headings: List<Text> = ["Psalm 23", "119:1-8", "A 1 * ^B | <2>", "#2"]
 
-fn one_of(edit rng: Rng, choices: [Text]) -> Text { choices[rng.below(choices.size)] }
+pub fn one_of<T: Copy>(edit rng: Rng, choices: [T]) -> T { choices[rng.below(choices.size)] }
+
+// Returns the kinds of a melody's notes, with at most `longest` in its ending.
+pub fn note_kinds(edit rng: Rng, longest: Int) -> List<NoteKind> {
+  var kinds: List<NoteKind> = [:reciting, one_of(edit rng, [NoteKind.plain, :accented])]
+  for _ in 0..rng.below(longest) { kinds.push(one_of(edit rng, NoteKind.all[1..])) }
+  kinds
+}
 
 // Each note has its own Greek letter, so that it can be told from the others and from the words.
 fn melody(edit rng: Rng, letters: Str) -> Melody {
-  var kinds: List<NoteKind> = [:reciting]
-  kinds.push(if rng.below(2) == 0 { :plain } else { :accented })
-  for _ in 0..rng.below(6) { kinds.push(NoteKind.all[1 + rng.below(4)]) }
-
   var notes = List<Note>()
-  for at, kind in kinds {
+  for at, kind in note_kinds(edit rng, longest: 6) {
     suffix = one_of(edit rng, ["", "", "", "#", "-flat", "音"])
     notes.push(Note { pitch: "{letters.char_list()[at]}{suffix}", kind })
   }

@@ -1,4 +1,5 @@
 import random
+import ./drawn
 import ./input
 
 // Fits syllables, written as `x` or `^x`, to an ending, and returns their notes' numbers.
@@ -98,9 +99,8 @@ fn model_fit(kinds: [NoteKind], syllables: [Marks]) -> List<Size>? {
 }
 
 test "matches a model that tries every fit" (seed: u64) {
-  var rng = random.new(seed), kinds: List<NoteKind> = [:reciting]
-  kinds.push(if rng.below(2) == 0 { :plain } else { :accented })
-  for _ in 0..rng.below(5) { kinds.push(NoteKind.all[1 + rng.below(4)]) }
+  var rng = random.new(seed)
+  kinds = drawn.note_kinds(edit rng, longest: 5)
   melody = Melody(kinds.map(kind => Note { pitch: "g", kind }))
 
   for size in 0..=6 {

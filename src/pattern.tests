@@ -1,5 +1,5 @@
 import random
-import ./drawn
+import ./drawn { one_of }
 
 fn parse_text(text: Str) -> Pattern { parse(input.read_lines(text)) }
 
@@ -103,8 +103,7 @@ test "a comment or a stray sharp, anywhere in a drawn melody, is neither sung no
       // It may come between two words, or take the place of a note.
       end = if at < words.size and words[at] != "|" { at + rng.below(2) } else { at }
       var lines = copy melodies
-      lines[index] =
-        "{words[..at].join(" ")} {strays[rng.below(strays.size)]} {words[end..].join(" ")}"
+      lines[index] = "{words[..at].join(" ")} {one_of(edit rng, strays)} {words[end..].join(" ")}"
       expect refusal(lines.join("\n")).starts_with("{index + 1}: a pitch can't begin with #")
     }
   }
@@ -130,7 +129,7 @@ test "a look-alike is refused in any note of a drawn pattern, but not in a comme
       if words[at] == "|" { continue }
 
       // It may come anywhere in the note, or take the place of a character.
-      (typed, meant) = mistyped[rng.below(mistyped.size)]
+      (typed, meant) = one_of(edit rng, mistyped)
       var chars = words[at].char_list()
       place = rng.below(chars.size + 1)
       if place < chars.size and rng.below(2) == 0 { chars.remove(place) }

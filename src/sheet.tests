@@ -1,6 +1,6 @@
 // Checks the finished copy against what was typed, with none of the program's own word finding.
 import random
-import ./drawn
+import ./drawn { one_of }
 import ./input
 import ./pattern
 import ./proofreader
@@ -63,7 +63,7 @@ fn random_half(edit rng: random.Rng) -> Text {
   var chosen = List<Text>()
   for _ in 0..rng.below(9) {
     source = if rng.below(12) == 0 { editing } else { vocabulary }
-    chosen.push(source[rng.below(source.size)])
+    chosen.push(one_of(edit rng, source))
   }
 
   chosen.join(" ")
@@ -85,7 +85,7 @@ test "the copy has every letter and punctuation mark in order, with the groups i
 
 test "a pointed line's words are neither joined nor split" (seed: u64) {
   var rng = random.new(seed)
-  half = List.filled_by(8, _ => vocabulary[rng.below(vocabulary.size)]).join(" ") + " O ^shepherd"
+  half = List.filled_by(8, _ => one_of(edit rng, vocabulary)).join(" ") + " O ^shepherd"
   printed = copy_of("{half} * {half}", width: 1 + rng.below(80))
   expect not printed.contains("!!")
 
@@ -123,7 +123,7 @@ const scraps: List<Text> = [
 
 test "no jumble of marks stops the copy from being printed" (seed: u64) {
   var rng = random.new(seed)
-  first = List.filled_by(rng.below(9), _ => scraps[rng.below(scraps.size)]).join("")
-  second = List.filled_by(rng.below(9), _ => scraps[rng.below(scraps.size)]).join("")
+  first = List.filled_by(rng.below(9), _ => one_of(edit rng, scraps)).join("")
+  second = List.filled_by(rng.below(9), _ => one_of(edit rng, scraps)).join("")
   expect copy_of("{first} * {second}", width: 20).ends_with("{key}\n")
 }

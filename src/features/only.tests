@@ -1,7 +1,7 @@
 // Tests --only. pasted_text.tests has the characters that a verse may hide when it's left out.
 import random
 import server/scenarios { CommandResult }
-import ../drawn
+import ../drawn { one_of }
 import ../main { full_tone, key, refused, run_point }
 import ../proofreader
 
@@ -241,7 +241,7 @@ fn only_options(edit rng: random.Rng, items: [Text]) -> Text {
 test "several lists are kept or refused just as one is that joins them" (seed: u64) with scenarios {
   choices: List<Text> = ["1", "2", "3", "2-3", "3-9", "1", "2", "3", "7", "8-9", "3-2", "x", "''"]
   var rng = random.new(seed)
-  items = List.filled_by(2 + rng.below(3), _ => choices[rng.below(choices.size)])
+  items = List.filled_by(2 + rng.below(3), _ => one_of(edit rng, choices))
   mode = each("", "--unlisted")
 
   // This lacks words of verses 2 and 3, so the flags and --unlisted show which were kept.
@@ -258,7 +258,7 @@ fn renumber(edit rng: random.Rng, edit given: drawn.Psalm) -> List<Int?> {
     if edit entry is :verse(verse) and not verse.number.is_empty() {
       number = 1 + rng.below(12)
       styles: List<Text> = ["{number}", "{number}.", "{number}b", "{1 + rng.below(12)}:{number}"]
-      verse.number = styles[rng.below(styles.size)]
+      verse.number = one_of(edit rng, styles)
       numbers.push(number)
     } else {
       numbers.push(none)
@@ -277,7 +277,7 @@ test "--only gives a true copy of a drawn psalm's kept verses, and reports only 
 
   var items = List<Text>(), appointed = Set<Int>()
   for _ in 0..=rng.below(3) {
-    number = present[rng.below(present.size)]
+    number = one_of(edit rng, present)
     (first, last) = (number - rng.below(2), number + rng.below(3))
     items.push(if first == last { "{first}" } else { "{first}-{last}" })
     for covered in first..=last { appointed.add(covered) }

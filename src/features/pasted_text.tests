@@ -2,7 +2,7 @@
 // hyphens and other invisible characters, and the many kinds of apostrophe.
 import random
 import server/scenarios { CommandResult }
-import ../drawn
+import ../drawn { one_of }
 import ../main { key, refused, run_point, tone, word_list }
 
 test "a file may have a byte-order mark, CR LF, tabs and separate accents" with scenarios {
@@ -124,7 +124,7 @@ test "a soft hyphen anywhere in the list is refused if it's in a word, and else 
 fn scattered(edit rng: random.Rng, chars: [Char], text: Str) -> Text {
   var retyped = ""
   for char in "\n{text}".chars {
-    while rng.below(8) == 0 { retyped.push_char(chars[rng.below(chars.size)]) }
+    while rng.below(8) == 0 { retyped.push_char(one_of(edit rng, chars)) }
     retyped.push_char(char)
   }
 
@@ -156,7 +156,7 @@ const apostrophes: List<Char> = ['\'', '’', '‘', 'ʼ', '´', '`', '′']
 fn with_apostrophes(edit rng: random.Rng, kinds: [Char], text: Str) -> Text {
   var retyped = ""
   for char in text.chars {
-    retyped.push_char(if apostrophes.has(char) { kinds[rng.below(kinds.size)] } else { char })
+    retyped.push_char(if apostrophes.has(char) { one_of(edit rng, kinds) } else { char })
   }
 
   retyped

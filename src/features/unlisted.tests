@@ -1,6 +1,7 @@
 // Tests --unlisted. only.tests has its tests together with --only.
 import random
 import server/scenarios { CommandResult }
+import ../drawn { one_of }
 import ../main { flex_tone, full_tone, run_point, tone, word_list }
 
 test "--unlisted prints each missing word once, in a form that the list accepts" with scenarios {
@@ -82,7 +83,7 @@ test "--unlisted prints just the missing words, whatever else flags their lines"
         verses.add(" ^new{number}x{at};")
         expected.add("new{number}x{at}\n")
       } else {
-        verses.add(" {known[rng.below(known.size)]}")
+        verses.add(" {one_of(edit rng, known)}")
       }
     }
   }
@@ -111,7 +112,7 @@ test "--unlisted either lists a drawn half-line's missing word, or says why it c
       for index in 0..count {
         word = if rng.below(2) == 0 { Text("my") } else { "new{line}x{at}x{index}" }
         if rng.below(4) == 0 {
-          (typed, reason) = unreadable[rng.below(unreadable.size)]
+          (typed, reason) = one_of(edit rng, unreadable)
           name = match (size, at, count, index) {
             (2, 0, 2, 0) => "flex: "
             (2, 0, _, _) => "first half: "
@@ -123,12 +124,12 @@ test "--unlisted either lists a drawn half-line's missing word, or says why it c
           expected.stderr.add("point: verses:{line}: {name}{reason}\n")
           expected.exit_code = 1
         } else {
-          stretches.push("{word} {readable[rng.below(readable.size)]}")
+          stretches.push("{word} {one_of(edit rng, readable)}")
           if word != "my" { expected.stdout.add("{word}\n") }
         }
       }
 
-      halves.push(stretches.join(if rng.below(2) == 0 { "†" } else { " † " }))
+      halves.push(stretches.join(one_of(edit rng, ["†", " † "])))
     }
 
     verses.add("\n{halves.join(" * ")}")
