@@ -11,7 +11,7 @@ pub data Stretch { typed: Text, syllables: List<Syllable>? }
 // `dagger` goes between the stretches. There's just one stretch unless the psalm has a flex.
 pub data Half { stretches: List<Stretch>, dagger: Text }
 
-// A verse may have one half or three, by mistake.
+// A verse may have one half or several, by mistake.
 pub data Verse { number: Text, halves: List<Half> }
 
 pub type Entry = heading(Text) | verse(Verse)
@@ -26,7 +26,7 @@ pub data Psalm {
 
 pub const list = "O Lord shep-herd mer-ci-ful o'er-flow Dó-mi-ne 主-よ 4-0 7 & bless-ed"
 
-// A · divides a word as the list does. A word that begins with / is divided by its marks.
+// A · divides a word as the list does. A word that has a / is divided by its marks.
 const vocabulary: List<Text> = [
   "O",
   "Lord",
@@ -38,6 +38,7 @@ const vocabulary: List<Text> = [
   "4·0",
   "7",
   "&",
+  "Zi·/on",
   "/Zi·/on",
   "/blessed",
   "/1·/23",
@@ -46,7 +47,7 @@ const vocabulary: List<Text> = [
 ]
 
 const openings: List<Text> = ["“", "(", "'", "\"", "«", "[", "’", "ʼ", "(“‘", "`´′"]
-const closings: List<Text> = ["", "", "", "", ",", ";", "!”", " !", " -"]
+const closings: List<Text> = ["", "", "", "", ",", ";", "!”", " !", " -", " —", " — —"]
 const gaps: List<Text> = [" ", " ", " ", " ", " ", "-", "—", " — "]
 const dashes: List<Text> = ["-", "—", "--", "\u{2010}", "\u{2011}", "–", "―", "!”—", "'—"]
 const other_joins: List<Text> = [",", "…", "—”", "—»", "-)", "—¿", "—'!"]
@@ -56,6 +57,7 @@ const steps: List<Text> = ["φ", "χ", "φ~χ", "ψ#~ω音~φ", "ω-flat"]
 
 const mistakes: List<Text> = [
   "unlisted", "^", "<0>O", "<1><2>O", "L<2>ord", "O-/", "O^—O", "O/-O", "O<1>,O",
+  "| <2>O", "<2>O | O",
 ]
 
 const numbers: List<Text> = ["", "", "4", "12.", "4b", "119:105"]
@@ -82,13 +84,16 @@ fn melody(edit rng: Rng, letters: Str) -> Melody {
 }
 
 // Returns marks for the syllable after `earlier`. A placement is drawn near the note that the
-// syllable would take anyway, or on the one before's last, so that many can be kept.
+// syllable would take anyway, or on the one before's last, so that many can be kept. A few fall
+// anywhere.
 fn marks(edit rng: Rng, earlier: [Syllable], likely_note: Int, can_place: Bool) -> Marks {
   is_stressed = rng.below(3) > 0
   first: Int = if earlier.last()?.marks.placement is some(placed) and rng.below(3) == 0 {
     placed.last
   } else if can_place and likely_note > 0 and rng.below(3) == 0 {
     max(1, likely_note - rng.below(3))
+  } else if can_place and rng.below(60) == 0 {
+    1 + rng.below(4)
   } else {
     return Marks { is_stressed }
   }
@@ -114,6 +119,18 @@ fn typed_syllable(edit rng: Rng, spelled: Str, given: Marks, can_use_bar: Bool) 
 
 fn ends_with_space_or_dash(text: Str) -> Bool {
   text.ends_with(" ") or dashes.any(dash => text.ends_with(dash))
+}
+
+// Puts a mistake at the end of a text, or anywhere among its words.
+fn with_mistake(edit rng: Rng, typed: Str) -> Text {
+  var words = typed.words().map(word => Text(word))
+  match rng.below(8) {
+    0 => words.push("|")
+    1..=4 => words.push(one_of(edit rng, mistakes))
+    else => words.insert(rng.below(words.size + 1), one_of(edit rng, mistakes))
+  }
+
+  words.join(" ")
 }
 
 fn stretch(edit rng: Rng, last_note: Int, has_flex: Bool) -> Stretch {
@@ -150,7 +167,14 @@ fn stretch(edit rng: Rng, last_note: Int, has_flex: Bool) -> Stretch {
 
       // The marks may come on either side of what opens the word.
       (outside, inside) = if rng.below(3) == 0 { ("", before) } else { (before, "") }
-      typed.add(outside + typed_syllable(edit rng, inside + spelled, given, can_use_bar) + after)
+      var marked = outside + typed_syllable(edit rng, inside + spelled, given, can_use_bar)
+
+      // A bar may stand apart from its word.
+      if marked.starts_with("|") and (typed.is_empty() or typed.ends_with(" ")) {
+        marked.insert(1, one_of(edit rng, ["", " "]))
+      }
+
+      typed.add(marked + after)
 
       // Unless it comes straight after a space or a dash, it closes the word before.
       var text = spelled.trim_prefix("/") + after
@@ -164,8 +188,14 @@ fn stretch(edit rng: Rng, last_note: Int, has_flex: Bool) -> Stretch {
     }
   }
 
+  // A dash may stand alone at the start, even with no word after it.
   if rng.below(12) == 0 {
-    return Stretch { typed: "{typed} {one_of(edit rng, mistakes)}".trim(), syllables: none }
+    typed = "— {typed}".trim()
+    if edit divided.first() is some(first) { first.text.insert(0, "— ") }
+  }
+
+  if rng.below(12) == 0 {
+    return Stretch { typed: with_mistake(edit rng, typed), syllables: none }
   }
 
   Stretch { typed, syllables: if divided.is_empty() { none } else { divided } }
@@ -186,7 +216,7 @@ fn half(edit rng: Rng, own: Melody, flex: Melody?, is_first: Bool) -> Half {
 }
 
 fn verse(edit rng: Rng, melodies: [Melody], flex: Melody?) -> Verse {
-  size = if rng.below(10) > 0 { 2 } else { 1 + 2 * rng.below(2) }
+  size = if rng.below(10) > 0 { 2 } else { one_of(edit rng, [1, 1, 3, 3, 4, 5]) }
   var halves = List.filled_by(size, at => half(edit rng, melodies[at % 2], flex, at == 0))
 
   // With no * and no words, it wouldn't be a verse at all.
@@ -217,6 +247,16 @@ pub fn psalm_from(edit rng: Rng) -> Psalm {
 pub fn Half.typed(self) -> Text { @stretches.map(piece => piece.typed).join(@dagger) }
 
 pub fn Verse.typed(self) -> Text { @halves.map(each_half => each_half.typed()).join(" * ") }
+
+pub fn Psalm.stretches(self) -> List<Stretch> {
+  var found = List<Stretch>()
+  for entry in @entries {
+    :verse(drawn) = entry else continue
+    for each_half in drawn.halves { found.extend(each_half.stretches) }
+  }
+
+  found
+}
 
 pub fn Psalm.verses_file(self) -> Text {
   lines = @entries.map(entry => match entry {

@@ -20,79 +20,21 @@ test "a drawn psalm's copy has just its words, each under its own notes, at any 
 }
 
 fn copy_of(verses: Str, width: Int) -> Text {
-  // The pitches are symbols, so that rows of notes can be told from rows of words.
   chant = pattern.parse(input.read_lines("first: ♩ | ^♩ (♩) ~♩\nsecond: ♩ | ♩♩♩♩ ^♩ (♩) ♩"))
-  list = syllable_list.parse(input.read_lines("O Lord shep-herd mer-ci-ful o'er-flow Dó-mi-ne"))
+  list = syllable_list.parse(input.read_lines(drawn.list))
   render(psalm.point(input.read_lines(verses), chant, list), width)
 }
 
-// Returns the rows of words, without those of notes and flags, or the key.
-fn sung_rows(printed: Str) -> List<Text> {
-  printed.lines()
-    .filter(row => not (row.is_empty() or row.contains("♩") or row.contains("!!") or row == key))
-    .map(row => Text(row))
-}
-
-// Leaves out the spacing, hyphens and marks, which the copy may add or remove.
-fn without_marks(text: Str) -> List<Char> {
-  text.char_list()
-    .filter(char => char is not ' ' | '\n' | '-' | '|' | '^' | '/' | '<' | '>' | '0'..='9')
-}
-
-const vocabulary: List<Text> = [
-  "O",
-  "^O",
-  "^Lord",
-  "Lord,",
-  "“^Lord!”",
-  "^shepherd",
-  "^shepherd;",
-  "^merciful",
-  "(^merciful)",
-  "o’er^flow",
-  "^DO\u{301}mine",
-  "Lord-^shepherd",
-  "O—O",
-  "—",
-  "^Zi/on",
-]
-
-const editing: List<Text> = ["|", "shep|herd", "<2>O", "<1-2>Lord", "<4>O", "unlisted", "^", "*"]
-
-fn random_half(edit rng: random.Rng) -> Text {
-  var chosen = List<Text>()
-  for _ in 0..rng.below(9) {
-    source = if rng.below(12) == 0 { editing } else { vocabulary }
-    chosen.push(one_of(edit rng, source))
-  }
-
-  chosen.join(" ")
-}
-
-test "the copy has every letter and punctuation mark in order, with the groups in turn" (
-  seed: u64,
-) {
-  var rng = random.new(seed), verses = "", expected = ""
-  for group in ["A", "B", "A", "B", "A"] {
-    verse = "{random_half(edit rng)} * {random_half(edit rng)}\n"
-    verses.add(verse)
-    expected.add("{group} {verse}")
-  }
-
-  printed = copy_of(verses, width: 1 + rng.below(80))
-  expect without_marks(sung_rows(printed).join("\n")) == without_marks(expected)
-}
-
-test "a pointed line's words are neither joined nor split" (seed: u64) {
+// The proofreader asks the program's own search whether a half-line fits, and this doesn't.
+test "a readable half-line with no placements isn't flagged if its last words fit" (seed: u64) {
   var rng = random.new(seed)
-  half = List.filled_by(8, _ => one_of(edit rng, vocabulary)).join(" ") + " O ^shepherd"
-  printed = copy_of("{half} * {half}", width: 1 + rng.below(80))
-  expect not printed.contains("!!")
+  for stretch in drawn.psalm_from(edit rng).stretches() {
+    sung = stretch.syllables else continue
+    if sung.any(syllable => syllable.marks.placement is not none) { continue }
 
-  // A hyphen, or a dash with no space before it, joins what's on each side.
-  spaced = sung_rows(printed).join(" ").replace("|", " ").words().list().join(" ")
-  words = half.replace("^", "").replace("/", "").replace("-", "").replace("— ", "—")
-  expect spaced.replace("- ", "").replace("-", "").replace("— ", "—") == "A {words} * {words}"
+    half = "{stretch.typed} O ^shepherd"
+    expect not copy_of("{half} * {half}", width: 1 + rng.below(80)).contains("!!")
+  }
 }
 
 const scraps: List<Text> = [

@@ -80,11 +80,8 @@ test "a word that isn't listed is never guessed at" {
 test "a drawn half-line is divided into the syllables that it was made from" (seed: u64) {
   var rng = random.new(seed)
   list = syllable_list.parse(input.read_lines(drawn.list))
-  for entry in drawn.psalm_from(edit rng).entries {
-    :verse(verse) = entry else continue
-    for stretch in verse.halves.flat_map(half => half.stretches) {
-      found = (some(divide(marked_text.parse(stretch.typed), list))) catch _ { none }
-      expect found == stretch.syllables
-    }
+  for stretch in drawn.psalm_from(edit rng).stretches() {
+    found = (some(divide(marked_text.parse(stretch.typed), list))) catch _ { none }
+    expect found == stretch.syllables
   }
 }
