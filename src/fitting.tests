@@ -1,10 +1,9 @@
 import random
 import ./drawn
-import ./input
 
 // Fits syllables, written as `x` or `^x`, to an ending, and returns their notes' numbers.
 fn fitted(ending: Str, line: Str, placed: [(Int, Placement)] = []) -> Text {
-  melody = pattern.parse(input.read_lines("first: c | {ending}\nsecond: c | c")).first
+  melody = pattern.melody_of("c | {ending}")
   var syllables = line.words().map(word => Marks { is_stressed: word.starts_with("^") })
   for (at, placement) in placed { syllables[at].placement = placement }
   starts = fit(melody, syllables) else return "no fit"

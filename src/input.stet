@@ -4,8 +4,8 @@ import unicode
 // A mistake that makes a whole file unusable. It has no line number if something is missing.
 pub data Mistake { line_number: Int?, message: Text }
 
-// `text` has no soft hyphens. `soft_hyphenated` is the first word that had one, as it was typed.
-pub data Line { number: Int, text: Text, soft_hyphenated: Text? = none }
+// `text` has no invisible characters, one space between its words, and none at its ends.
+pub data Line { number: Int, text: Text }
 
 pub fn Line.mistake(self, message: Str) -> Mistake { Mistake { line_number: @number, message } }
 
@@ -18,7 +18,7 @@ fn is_line_break(char: Char) -> Bool {
 
 // Leaves out soft hyphens, zero-width spaces, word joiners and byte-order marks. They come with
 // pasted text and joined files, and would split a word where the volunteer can see nothing.
-fn visible(typed: Str) -> Text {
+pub fn visible(typed: Str) -> Text {
   var text = ""
   for char in typed.chars {
     if char is not '\u{ad}' | '\u{200b}' | '\u{2060}' | '\u{feff}' { text.push_char(char) }
@@ -27,33 +27,43 @@ fn visible(typed: Str) -> Text {
   text
 }
 
-fn first_soft_hyphenated(typed: Str) -> Text? {
-  if not typed.contains("\u{ad}") { return none }
-  unicode.words(typed).first_where(word => word.contains("\u{ad}") and not visible(word).is_empty())
+// Returns every line just as it was typed. The first is line 1.
+pub fn typed_lines(contents: [u8]) -> List<[u8]> { contents.split('\n').list() }
+
+// What makes a line unusable. One that's excusable does no harm in a line that's left out.
+table Flaw    | is_excusable: Bool | message: Str {
+  not_utf8    | true               | "this line isn't UTF-8 text"
+
+  // It could part two verses, or just the halves of one, so either reading would be a guess. Even
+  // in a line that's left out, a verse that's kept could come after it.
+  line_break  | false              | "this line has an unusual line break in it: retype it with Enter"
+  unprintable | true               | "this line has a control character or a text direction mark"
+}
+
+// Returns a line's tidied text, and its flaws.
+fn decode(typed: [u8]) -> (Text, List<Flaw>) {
+  utf8 = typed.utf8()
+  shown = if utf8 is some(valid) { visible(valid) } else { visible(typed.utf8_lossy()) }
+  text = unicode.words(shown).join(" ")
+  flaws = Flaw.all.filter(flaw => match flaw {
+    :not_utf8 => utf8 is none
+    :line_break => unicode.trim(shown).chars.any(char => is_line_break(char))
+    :unprintable => text.chars.any(char => char.is_unsafe_to_print())
+  })
+
+  (text, flaws)
 }
 
 pub fn none_left_out(_line: Line) -> Bool { false }
 
-// Returns the lines that aren't blank, with one space between their words and none at the ends.
-// A line that's left out may have characters that can't be printed.
+// Returns the lines that aren't blank, or refuses the file for its first flaw that isn't excused.
 pub fn read_lines(contents: [u8], is_left_out: fn(Line) -> Bool = none_left_out) -> List<Line> {
-  var lines = List<Line>(), number = 0
-  for bytes in contents.split('\n') {
-    number += 1
-    decoded = bytes.utf8()
-    text = if decoded is some(typed) { visible(typed) } else { visible(bytes.utf8_lossy()) }
-    soft_hyphenated = first_soft_hyphenated(decoded else "")
-    line = Line { number, text: unicode.words(text).join(" "), soft_hyphenated }
-    if decoded is none and not is_left_out(line) { fail line.mistake("this line isn't UTF-8 text") }
-
-    // It could part two verses, or just the halves of one, so either reading would be a guess. Even
-    // in a line that's left out, a verse that's kept could come after it.
-    if unicode.trim(text).chars.any(char => is_line_break(char)) {
-      fail line.mistake("this line has an unusual line break in it: retype it with Enter")
-    }
-
-    if line.text.chars.any(char => char.is_unsafe_to_print()) and not is_left_out(line) {
-      fail line.mistake("this line has a control character or a text direction mark")
+  var lines = List<Line>()
+  for at, typed in typed_lines(contents) {
+    (text, flaws) = decode(typed)
+    line = Line { number: at + 1, text }
+    if flaws.first_where(flaw => not (flaw.is_excusable and is_left_out(line))) is some(flaw) {
+      fail line.mistake(flaw.message)
     }
 
     if not line.text.is_empty() { lines.push(line) }

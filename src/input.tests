@@ -8,6 +8,15 @@ test "a line that can't be printed is refused" {
   expect read_lines("a\n\nb\u{1b}[2J") fails Mistake { line_number: some(3), .. }
 }
 
+test "a line with several flaws is refused for the first that isn't excused" {
+  flawed = concat(["a\u{1b}\u{2028}b", [u8(0xe9)]])
+  expect read_lines(flawed) fails Mistake { message: "this line isn't UTF-8 text", .. }
+  expect read_lines(flawed, is_left_out: _ => true) fails Mistake {
+    message: "this line has an unusual line break in it: retype it with Enter",
+    ..,
+  }
+}
+
 // Every character that's assigned to one of these categories.
 fn chars_in(categories: [unicode.Category]) -> List<Char> {
   var chars = List<Char>()

@@ -44,13 +44,9 @@ fn locate(file: cli.File, line_number: Int?, message: Str) -> Text {
   }
 }
 
-fn load<T: Owned>(
-  file: cli.File,
-  parse: fn([Line]) -> T fails Mistake | BadItem,
-  is_left_out: fn(Line) -> Bool = input.none_left_out,
-) -> T {
+fn load<T: Owned>(file: cli.File, parse: fn([u8]) -> T fails Mistake | BadItem) -> T {
   contents = io.read(file.path()) catch e { fail Failure.bad_input(e.unquoted()) }
-  parse(input.read_lines(contents, is_left_out)) catch Mistake(mistake) {
+  parse(contents) catch Mistake(mistake) {
     fail Failure.bad_input(locate(file, mistake.line_number, mistake.message))
   }
 }
@@ -70,26 +66,24 @@ fn report(file: cli.File, flags: [Flag]) -> u8 {
 
 fn run(options: Options) -> u8 {
   only = options.only.flat_map(typed => selection.parse(typed.text()))
-  chant = load(options.pattern, lines => pattern.parse(lines))
+  chant = load(options.pattern, contents => pattern.parse(contents))
   if options.canticle and chant.intonation.is_empty() {
     message = "--canticle needs an intonation, but no line begins with \"intonation:\""
     fail Failure.bad_input(locate(options.pattern, none, message))
   }
 
-  list = load(options.syllables, lines => syllable_list.parse(lines))
-  entries = load(
-    options.verses,
-    lines => {
-      if lines.all(line => line.is_comment()) {
-        fail Mistake { line_number: none, message: "there are no verses" }
-      }
+  list = load(options.syllables, contents => syllable_list.parse(contents))
+  entries = load(options.verses, contents => {
+    lines =
+      input.read_lines(contents, line => not only.is_empty() and selection.leaves_out(only, line))
+    if lines.all(line => line.is_comment()) {
+      fail Mistake { line_number: none, message: "there are no verses" }
+    }
 
-      if only.is_empty() { return psalm.point(lines, chant, list, options.canticle) }
-      kept = selection.kept_lines(only, lines)
-      psalm.point(kept, chant, list, options.canticle, selection.first_group(only, lines))
-    },
-    is_left_out: line => not only.is_empty() and selection.leaves_out(only, line),
-  )
+    if only.is_empty() { return psalm.point(lines, chant, list, options.canticle) }
+    kept = selection.kept_lines(only, lines)
+    psalm.point(kept, chant, list, options.canticle, selection.first_group(only, lines))
+  })
 
   if options.unlisted {
     (unlisted, passed_over) = psalm.unlisted_words(entries, chant, list)

@@ -160,7 +160,8 @@ fn find_intonation(lines: [Line]) -> List<Step> {
 
 const labels: List<Text> = ["intonation:", "flex:", "first:", "second:"]
 
-pub fn parse(lines: [Line]) -> Pattern {
+pub fn parse(contents: [u8]) -> Pattern {
+  lines = input.read_lines(contents)
   for line in lines {
     if not (line.is_comment() or labels.any(label => line.text.starts_with(label))) {
       fail line.mistake(

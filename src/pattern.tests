@@ -1,15 +1,16 @@
 import random
 import ./drawn { one_of }
 
-fn parse_text(text: Str) -> Pattern { parse(input.read_lines(text)) }
+// Reads one melody, such as "c | b ^a", for the tests of other modules.
+pub fn melody_of(typed: Str) -> Melody { parse("first: {typed}\nsecond: c | c").first }
 
 fn refusal(text: Str) -> Text {
-  _ = parse_text(text) catch e { return "{e.line_number else 0}: {e.message}" }
+  _ = parse(text) catch e { return "{e.line_number else 0}: {e.message}" }
   "accepted"
 }
 
 test "reads each kind of note, with the halves in either order" {
-  pattern = parse_text("# A tone\nsecond:f#|sol\nfirst: c | b ^d (c) ~Bb\n")
+  pattern = parse("# A tone\nsecond:f#|sol\nfirst: c | b ^d (c) ~Bb\n")
   expect pattern.first.map(note => note.pitch).join(" ") == "c b d c Bb"
   expect pattern.first.map(note => note.kind) == [:reciting, :plain, :accented, :spare, :slurred]
   expect pattern.second
@@ -27,8 +28,8 @@ test "each half needs exactly one melody" {
 const halves = "first: c | d\nsecond: g | f\n"
 
 test "a flex is optional, and may come anywhere, once" {
-  expect parse_text(halves).flex is none
-  expect parse_text(each("flex: c | ^a\n{halves}", "{halves}flex:c|^a")).flex is some(flex)
+  expect parse(halves).flex is none
+  expect parse(each("flex: c | ^a\n{halves}", "{halves}flex:c|^a")).flex is some(flex)
     and flex == [Note { pitch: "c", kind: :reciting }, Note { pitch: "a", kind: :accented }]
   expect refusal("flex: c | a\n{halves}flex: c | a") == "4: the flex already has a melody"
 }
@@ -40,9 +41,9 @@ test "a flex is written like the other melodies, on the first half's reciting no
 }
 
 test "an intonation is optional, and may come anywhere, once" {
-  expect parse_text(halves).intonation == []
+  expect parse(halves).intonation == []
   text = each("intonation: f# g~a~Bb\n{halves}", "{halves}intonation:f#  g~a~Bb")
-  expect parse_text(text).intonation == ["f#", "g~a~Bb"]
+  expect parse(text).intonation == ["f#", "g~a~Bb"]
   expect refusal("intonation: g\n{halves}intonation: g") == "4: there's already an intonation"
 }
 
@@ -83,7 +84,7 @@ test "a # is refused even where it touches the label or the bar" {
 test "a drawn pattern is read back note for note" (seed: u64) {
   var rng = random.new(seed)
   psalm = drawn.psalm_from(edit rng)
-  expect parse_text(psalm.pattern_file()) == Pattern {
+  expect parse(psalm.pattern_file()) == Pattern {
     intonation: psalm.intonation,
     flex: psalm.flex,
     first: psalm.melodies[0],
@@ -144,7 +145,7 @@ test "a look-alike is refused in any note of a drawn pattern, but not in a comme
       lines[index] = line
       expect refusal(lines.join("\n"))
         == "{index + 1}: \"{note}\" has a look-alike of a sign: type {meant} in place of {typed}"
-      expect parse_text("# {line}\n{file}") == parse_text(file)
+      expect parse("# {line}\n{file}") == parse(file)
     }
   }
 }

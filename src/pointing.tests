@@ -1,8 +1,6 @@
-import ./input
-
 fn pointed(typed: Str, intonation: [Step] = []) -> Part {
-  melody = pattern.parse(input.read_lines("first: c | b ^a (g) g\nsecond: c | c")).first
-  list = syllable_list.parse(input.read_lines("the Lord is my shep-herd"))
+  melody = pattern.melody_of("c | b ^a (g) g")
+  list = syllable_list.parse("the Lord is my shep-herd")
   point(typed, melody, list, intonation)
 }
 

@@ -1,6 +1,6 @@
 fn pointed(text: Str) -> List<Entry> {
-  chant = pattern.parse(input.read_lines("first: c | d\nsecond: g | f"))
-  point(input.read_lines(text), chant, syllable_list.parse(input.read_lines("sing praise")))
+  chant = pattern.parse("first: c | d\nsecond: g | f")
+  point(input.read_lines(text), chant, syllable_list.parse("sing praise"))
 }
 
 fn summary(entry: Entry) -> Text {
@@ -50,9 +50,8 @@ test "a verse's number is set aside, but never a word" {
 
 // Returns how many steps are sung in each part of each verse, with ! for one that's flagged.
 fn steps_sung(text: Str, is_canticle: Bool = false) -> List<Text> {
-  chant =
-    pattern.parse(input.read_lines("intonation: g a\nflex: c | a\nfirst: c | d\nsecond: g | f"))
-  list = syllable_list.parse(input.read_lines("O"))
+  chant = pattern.parse("intonation: g a\nflex: c | a\nfirst: c | d\nsecond: g | f")
+  list = syllable_list.parse("O")
   entries = point(input.read_lines(text), chant, list, is_canticle)
   entries.filter_map(entry => {
     :verse(verse) = entry else return none

@@ -8,10 +8,10 @@ import ./syllable_list
 
 test "a drawn psalm's copy has just its words, each under its own notes, at any width" (seed: u64) {
   var rng = random.new(seed)
-  list = syllable_list.parse(input.read_lines(drawn.list))
+  list = syllable_list.parse(drawn.list)
   for _ in 0..5 {
     given = drawn.psalm_from(edit rng)
-    chant = pattern.parse(input.read_lines(given.pattern_file()))
+    chant = pattern.parse(given.pattern_file())
     entries = psalm.point(input.read_lines(given.verses_file()), chant, list, given.is_canticle)
     for width in [1, 2 + rng.below(40), 40 + rng.below(60), Int.max_value()] {
       _ = proofreader.proofread(render(entries, width), given, width)
@@ -20,8 +20,8 @@ test "a drawn psalm's copy has just its words, each under its own notes, at any 
 }
 
 fn copy_of(verses: Str, width: Int) -> Text {
-  chant = pattern.parse(input.read_lines("first: ♩ | ^♩ (♩) ~♩\nsecond: ♩ | ♩♩♩♩ ^♩ (♩) ♩"))
-  list = syllable_list.parse(input.read_lines(drawn.list))
+  chant = pattern.parse("first: ♩ | ^♩ (♩) ~♩\nsecond: ♩ | ♩♩♩♩ ^♩ (♩) ♩")
+  list = syllable_list.parse(drawn.list)
   render(psalm.point(input.read_lines(verses), chant, list), width)
 }
 

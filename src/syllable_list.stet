@@ -1,4 +1,5 @@
 // The volunteer's list of words, with hyphens between their syllables, as in "shep-herd".
+import unicode
 import ./input { Line }
 import ./words
 
@@ -56,16 +57,24 @@ fn SyllableList.add(edit self, line: Line, typed: Str) {
   }
 }
 
-pub fn parse(lines: [Line]) -> SyllableList {
+// Some editors show it as a hyphen and some hide it, so either reading would be a guess. The line's
+// own text has lost its soft hyphens, so this looks at what was typed.
+fn refuse_soft_hyphen(line: Line, typed: [u8]) {
+  if not typed.contains("\u{ad}") { return }
+  for word in unicode.words(typed.utf8_lossy()) {
+    if word.contains("\u{ad}") and not input.visible(word).is_empty() {
+      fail line.mistake("\"{word}\" has a soft hyphen: type - in its place, or delete it")
+    }
+  }
+}
+
+pub fn parse(contents: [u8]) -> SyllableList {
   var list = SyllableList { entries: Map() }
-  for line in lines {
+  typed_lines = input.typed_lines(contents)
+  for line in input.read_lines(contents) {
     if line.is_comment() { continue }
 
-    // Some editors show it as a hyphen and some hide it, so either reading would be a guess.
-    if line.soft_hyphenated is some(typed) {
-      fail line.mistake("\"{typed}\" has a soft hyphen: type - in its place, or delete it")
-    }
-
+    refuse_soft_hyphen(line, typed_lines[line.number - 1])
     for typed in line.text.words() { list.add(line, typed) }
   }
 

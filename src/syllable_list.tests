@@ -1,8 +1,6 @@
 import ./input { Mistake }
 
-fn breaks(list: Str, word: Str) -> List<Size>? {
-  parse(input.read_lines(list)).breaks_in(words.glyphs_of(word))
-}
+fn breaks(list: Str, word: Str) -> List<Size>? { parse(list).breaks_in(words.glyphs_of(word)) }
 
 test "a line may list several words, and a comment lists none" {
   list = "# Words\nLord re-stor-eth\n"
@@ -29,4 +27,13 @@ test "a word may be listed twice, but not divided two ways" {
 test "every syllable has letters, and no marks" {
   word = each("shep--herd", "-herd", "shep-", "^shep-herd", "Lord,", "o-'-er")
   expect breaks("a\n{word}", "a") fails Mistake { line_number: some(2), .. }
+}
+
+test "a line's soft hyphen is refused before its words, but after an earlier line's" {
+  expect parse("a\n\nb, c\u{ad}\u{200b}d") fails Mistake {
+    line_number: some(3),
+    message: "\"c\u{ad}\u{200b}d\" has a soft hyphen: type - in its place, or delete it",
+  }
+
+  expect parse("b,\nc\u{ad}d") fails Mistake { line_number: some(1), .. }
 }

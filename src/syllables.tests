@@ -1,9 +1,8 @@
 import random
 import ./drawn
-import ./input
 
 fn divided(half_line: Str) -> List<Syllable> {
-  list = syllable_list.parse(input.read_lines("he re-stor-eth my soul bless-ed lov-ing kind-ness"))
+  list = syllable_list.parse("he re-stor-eth my soul bless-ed lov-ing kind-ness")
   divide(marked_text.parse(half_line), list)
 }
 
@@ -25,7 +24,7 @@ test "a dash after a space opens the next word, like any punctuation there" {
 }
 
 test "an apostrophe that was typed backward doesn't make two words of one" {
-  list = syllable_list.parse(input.read_lines("name name's s"))
+  list = syllable_list.parse("name name's s")
   expect divide(marked_text.parse("Name‘s"), list).map(syllable => syllable.text) == ["Name‘s"]
 }
 
@@ -79,7 +78,7 @@ test "a word that isn't listed is never guessed at" {
 
 test "a drawn half-line is divided into the syllables that it was made from" (seed: u64) {
   var rng = random.new(seed)
-  list = syllable_list.parse(input.read_lines(drawn.list))
+  list = syllable_list.parse(drawn.list)
   for stretch in drawn.psalm_from(edit rng).stretches() {
     found = (some(divide(marked_text.parse(stretch.typed), list))) catch _ { none }
     expect found == stretch.syllables

@@ -1,13 +1,12 @@
-import ./input
 import ./pattern
 import ./pointing
 import ./syllable_list
 
 // Returns the row of notes and the row of text.
 fn rows(melody: Str, typed: Str, intonation: [pattern.Step] = []) -> (Text, Text) {
-  chant = pattern.parse(input.read_lines("first: {melody}\nsecond: c | c"))
-  list = syllable_list.parse(input.read_lines("O he re-stor-eth my soul mer-ci-ful 主 よ"))
-  :pointed(half) = pointing.point(typed, chant.first, list, intonation) else panic("it was flagged")
+  notes = pattern.melody_of(melody)
+  list = syllable_list.parse("O he re-stor-eth my soul mer-ci-ful 主 よ")
+  :pointed(half) = pointing.point(typed, notes, list, intonation) else panic("it was flagged")
   all = blocks(half)
   (
     all.map(block => block.notes).join("").trim_end(),
