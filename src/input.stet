@@ -9,7 +9,11 @@ pub data Line { number: Int, text: Text }
 
 pub fn Line.mistake(self, message: Str) -> Mistake { Mistake { line_number: @number, message } }
 
+// In the list and the pattern, a # begins a comment, which is skipped.
 pub fn Line.is_comment(self) -> Bool { @text.starts_with("#") }
+
+// Among the verses, a # begins a heading, which is printed.
+pub fn Line.is_heading(self) -> Bool { @text.starts_with("#") }
 
 // Some editors show these as the end of a line, and some don't.
 fn is_line_break(char: Char) -> Bool {

@@ -11,6 +11,7 @@ import ./psalm { Flag }
 import ./selection { BadItem }
 import ./sheet
 import ./syllable_list
+import ./verse_file
 
 type Width = Int where it >= 1
 
@@ -75,11 +76,7 @@ fn run(options: Options) -> u8 {
   list = load(options.syllables, contents => syllable_list.parse(contents))
   entries = load(options.verses, contents => {
     lines =
-      input.read_lines(contents, line => not only.is_empty() and selection.leaves_out(only, line))
-    if lines.all(line => line.is_comment()) {
-      fail Mistake { line_number: none, message: "there are no verses" }
-    }
-
+      verse_file.parse(contents, line => not only.is_empty() and selection.leaves_out(only, line))
     if only.is_empty() { return psalm.point(lines, chant, list, options.canticle) }
     kept = selection.kept_lines(only, lines)
     psalm.point(kept, chant, list, options.canticle, selection.first_group(only, lines))

@@ -1,5 +1,4 @@
 // Points a file of verses, and shares them between the two groups.
-import unicode
 import ./input { Line }
 import ./marked_text
 import ./pattern { Pattern, Step }
@@ -7,6 +6,7 @@ import ./pointing { Part }
 import ./problems { Problem }
 import ./syllable_list { SyllableList }
 import ./syllables
+import ./verse_file
 import ./words
 
 pub type Group = a | b
@@ -33,28 +33,6 @@ pub fn Verse.role_of(self, part: Size) -> Role {
 }
 
 pub type Entry = heading(Text) | verse(Verse)
-
-// Accepts 4, 4., 4b and 23:4, but not "4The", where a word would go unsung.
-fn is_verse_number(word: Str) -> Bool {
-  (number, suffix) = unicode.split_prefix_where(word, char => char is '0'..='9' | '.' | ':')
-  number.bytes.any(byte => byte.is_digit()) and (suffix.is_empty() or suffix is "a" | "b" | "c")
-}
-
-// Returns a verse's number, which may be empty, and the text that's sung.
-pub fn split_number(verse: Str) -> (Str, Str) {
-  claim result == ("", verse) or verse == "{result.0} {result.1}"
-
-  // No word is taken for a number.
-  claim every at, byte in result.0.bytes {
-    byte is '0'..='9' | '.' | ':' or (0 < at == result.0.size - 1 and byte is 'a' | 'b' | 'c')
-  }
-
-  if verse.cut(' ') is (first, some(rest)) and is_verse_number(first) {
-    (first, rest)
-  } else {
-    ("", verse)
-  }
-}
 
 // Says that `parts` has the words before a † on the flex's melody, and the rest on the first.
 // Only the part that opens the verse gets the intonation.
@@ -94,7 +72,7 @@ spec fn is_verse_of(
   list: SyllableList,
   intonation: [Step],
 ) -> Bool {
-  (number, text) = split_number(line.text)
+  (number, text) = verse_file.split_number(line.text)
   verse.line_number == line.number
     and verse.number == number
     and if text.cut('*') is (first, some(second)) and not second.has('*') {
@@ -153,7 +131,7 @@ fn point_verse(
     }
   }
 
-  (number, text) = split_number(line.text)
+  (number, text) = verse_file.split_number(line.text)
   parts: List<Part> = match text.split('*').list() {
     [first, second] => {
       var halves = point_first_half(first.trim(), chant, list, intonation)
@@ -177,7 +155,7 @@ spec fn take_turns(groups: [Group], first: Group) -> Bool {
 // The first verse is due the intonation, and so is the first after each heading. In a
 // canticle, every verse is.
 spec fn intonation_due(lines: [Line], at: Int, chant: Pattern, is_canticle: Bool) -> [Step] {
-  is_due = is_canticle or (lines.get(at - 1)?.is_comment() else true)
+  is_due = is_canticle or (lines.get(at - 1)?.is_heading() else true)
   if is_due { chant.intonation } else { [] }
 }
 
@@ -192,8 +170,8 @@ pub fn point(
   claim result.size == lines.size
   claim every at in 0..lines.size {
     match result[at] {
-      :heading(text) => lines[at].is_comment() and text == lines[at].text[1..].trim()
-      :verse(verse) => not lines[at].is_comment()
+      :heading(text) => lines[at].is_heading() and text == lines[at].text[1..].trim()
+      :verse(verse) => not lines[at].is_heading()
         and is_verse_of(
           verse,
           lines[at],
@@ -211,10 +189,10 @@ pub fn point(
   for at, line in lines {
     invariant (group == first_group) == (groups_of(entries).size % 2 == 0)
 
-    if line.is_comment() {
+    if line.is_heading() {
       entries.push(:heading(line.text.trim_prefix("#").trim()))
     } else {
-      is_intoned = is_canticle or at == 0 or lines[at - 1].is_comment()
+      is_intoned = is_canticle or at == 0 or lines[at - 1].is_heading()
       intonation = if is_intoned { chant.intonation[..] } else { chant.intonation[..0] }
       entries.push(:verse(point_verse(line, group, chant, list, intonation)))
       group = if group == :a { :b } else { :a }

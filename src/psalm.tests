@@ -40,14 +40,6 @@ test "the groups take turns, whatever the numbers, headings and flags" {
   expect pointed(text).map(entry => summary(entry)) == expected
 }
 
-test "a verse's number is set aside, but never a word" {
-  number = each("4", "4.", "4b", "23:4")
-  expect split_number("{number} Sing praise") == (number, "Sing praise")
-
-  verse = each("4The Lord", "4O God", "a song", "... and", "4")
-  expect split_number(verse) == ("", verse)
-}
-
 // Returns how many steps are sung in each part of each verse, with ! for one that's flagged.
 fn steps_sung(text: Str, is_canticle: Bool = false) -> List<Text> {
   chant = pattern.parse("intonation: g a\nflex: c | a\nfirst: c | d\nsecond: g | f")

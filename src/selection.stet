@@ -1,6 +1,7 @@
 // Reads the LIST of --only, and chooses the lines that it keeps.
 import ./input { Line }
 import ./psalm { Group }
+import ./verse_file
 
 // A whole number of any length. `digits` has no zeros at its start, so the longer of two numbers is
 // the larger.
@@ -38,7 +39,7 @@ const separators = ascii_set_where(char => char is not '0'..='9')
 
 // Returns the last run of digits in a verse's number, so 4, 4., 4b and 23:4 are all verse 4.
 fn number_of(line: Line) -> Number? {
-  (label, _) = psalm.split_number(line.text)
+  (label, _) = verse_file.split_number(line.text)
   Number.parse(try label.split_in(separators).last_where(run => not run.is_empty()))
 }
 
@@ -49,7 +50,7 @@ spec fn is_covered_by(line: Line, item: Item) -> Bool {
 }
 
 spec fn is_kept(line: Line, items: [Item]) -> Bool {
-  line.is_comment() or number_of(line) is none or any item in items { is_covered_by(line, item) }
+  line.is_heading() or number_of(line) is none or any item in items { is_covered_by(line, item) }
 }
 
 // A heading has no number, so it's never left out.
@@ -69,12 +70,12 @@ pub fn kept_lines(items: [Item], lines: [Line]) -> List<Line> {
   // No list costs the choir a heading or the Gloria, or leaves it with nothing to sing.
   claim if succeeds {
     every line in lines {
-      if line.is_comment() or psalm.split_number(line.text).0.is_empty() { result.has(line) }
+      if line.is_heading() or verse_file.split_number(line.text).0.is_empty() { result.has(line) }
     }
   }
 
   claim if succeeds and not items.is_empty() {
-    any line in result { not line.is_comment() }
+    any line in result { not line.is_heading() }
   }
 
   numbers = lines.filter_map(line => number_of(line))
@@ -87,7 +88,7 @@ pub fn kept_lines(items: [Item], lines: [Line]) -> List<Line> {
   kept = lines.filter(line => not leaves_out(items, line))
   prove if items.first() is some(item) {
     lines.find_where(line => is_covered_by(line, item)) is some(at)
-      and not lines[at].is_comment()
+      and not lines[at].is_heading()
       and kept.has(lines[at])
   }
 
@@ -97,15 +98,15 @@ pub fn kept_lines(items: [Item], lines: [Line]) -> List<Line> {
 // Returns the group that the first kept verse has in the full copy. The later ones can't all keep
 // theirs, since one group would then sing both sides of a gap of one verse.
 pub fn first_group(items: [Item], lines: [Line]) -> Group {
-  claim if lines.find_where(line => not line.is_comment() and is_kept(line, items)) is some(at) {
-    (result == :a) == (lines[..at].count(line => not line.is_comment()) % 2 == 0)
+  claim if lines.find_where(line => not line.is_heading() and is_kept(line, items)) is some(at) {
+    (result == :a) == (lines[..at].count(line => not line.is_heading()) % 2 == 0)
   }
 
   var group = Group.a
   for at, line in lines {
-    invariant (group == :a) == (lines[..at].count(done => not done.is_comment()) % 2 == 0)
+    invariant (group == :a) == (lines[..at].count(done => not done.is_heading()) % 2 == 0)
 
-    if line.is_comment() { continue }
+    if line.is_heading() { continue }
     if not leaves_out(items, line) { break }
     group = if group == :a { :b } else { :a }
   }
