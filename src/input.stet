@@ -1,6 +1,9 @@
 // What the input files have in common.
 import unicode
 
+// An option or a file that can't be used. `message` names it, and says why.
+pub data BadInput { message: Text }
+
 // A mistake that makes a whole file unusable. It has no line number if something is missing.
 pub data Mistake { line_number: Int?, message: Text }
 

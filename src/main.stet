@@ -5,10 +5,10 @@
 import cli
 import io
 import system
-import ./input { Line, Mistake }
+import ./input { BadInput, Mistake }
 import ./pattern
 import ./psalm { Flag }
-import ./selection { BadItem }
+import ./selection
 import ./sheet
 import ./syllable_list
 import ./verse_file
@@ -33,7 +33,7 @@ Options is cli.Cli {
   only as "--only LIST"
 }
 
-type Failure = bad_input(Text) | write_failed(Text)
+data WriteFailed { reason: Text }
 
 fn print_error(message: Str) { Log.line("point: {system.unquoted_line(message)}") }
 
@@ -45,17 +45,15 @@ fn locate(file: cli.File, line_number: Int?, message: Str) -> Text {
   }
 }
 
-fn load<T: Owned>(file: cli.File, parse: fn([u8]) -> T fails Mistake | BadItem) -> T {
-  contents = io.read(file.path()) catch e { fail Failure.bad_input(e.unquoted()) }
+fn load<T: Owned>(file: cli.File, parse: fn([u8]) -> T fails Mistake) -> T {
+  contents = io.read(file.path()) catch e { fail BadInput { message: e.unquoted() } }
   parse(contents) catch Mistake(mistake) {
-    fail Failure.bad_input(locate(file, mistake.line_number, mistake.message))
+    fail BadInput { message: locate(file, mistake.line_number, mistake.message) }
   }
 }
 
 fn print(text: Str) {
-  io.with_stdout(add => add(text)) catch e {
-    fail Failure.write_failed("the output is incomplete: {e.text()}")
-  }
+  io.with_stdout(add => add(text)) catch e { fail WriteFailed { reason: "{e.text()}" } }
 }
 
 // Writes each flag on standard error, where it's seen even if the output goes to a file. Returns
@@ -66,22 +64,19 @@ fn report(file: cli.File, flags: [Flag]) -> u8 {
 }
 
 fn run(options: Options) -> u8 {
-  only = options.only.flat_map(typed => selection.parse(typed.text()))
+  wanted = selection.parse(options.only.map(typed => Text(typed.text())))
   chant = load(options.pattern, contents => pattern.parse(contents))
   if options.canticle and chant.intonation.is_empty() {
     message = "--canticle needs an intonation, but no line begins with \"intonation:\""
-    fail Failure.bad_input(locate(options.pattern, none, message))
+    fail BadInput { message: locate(options.pattern, none, message) }
   }
 
   list = load(options.syllables, contents => syllable_list.parse(contents))
-  entries = load(options.verses, contents => {
-    lines =
-      verse_file.parse(contents, line => not only.is_empty() and selection.leaves_out(only, line))
-    if only.is_empty() { return psalm.point(lines, chant, list, options.canticle) }
-    kept = selection.kept_lines(only, lines)
-    psalm.point(kept, chant, list, options.canticle, selection.first_group(only, lines))
-  })
-
+  lines =
+    load(options.verses, contents => verse_file.parse(contents, line => wanted.leaves_out(line)))
+  first_group = wanted.first_group(lines)
+  kept = wanted.kept_lines(lines)
+  entries = psalm.point(kept, chant, list, options.canticle, first_group)
   if options.unlisted {
     (unlisted, passed_over) = psalm.unlisted_words(entries, chant, list)
     print(unlisted.map(word => "{word}\n").join(""))
@@ -96,12 +91,12 @@ fn main() -> u8 {
   options = cli.read<Options>("point") catch e { return cli.report(e) }
   run(options) catch failure {
     match failure {
-      Failure(:bad_input(message)) | BadItem { message } => {
+      BadInput { message } => {
         print_error(message)
         2
       }
-      Failure(:write_failed(message)) => {
-        print_error(message)
+      WriteFailed { reason } => {
+        print_error("the output is incomplete: {reason}")
         3
       }
     }

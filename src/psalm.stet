@@ -11,6 +11,10 @@ import ./words
 
 pub type Group = a | b
 
+pub fn Group.other(self) -> Group {
+  if self == :a { :b } else { :a }
+}
+
 // `parts` has the verse's flex, if it has one, and then its two halves. Or else it has the whole
 // verse, flagged, if that doesn't have two. `number` is empty if the verse has none.
 pub data Verse { line_number: Int, number: Text, group: Group, parts: List<Part> }
@@ -195,7 +199,7 @@ pub fn point(
       is_intoned = is_canticle or at == 0 or lines[at - 1].is_heading()
       intonation = if is_intoned { chant.intonation[..] } else { chant.intonation[..0] }
       entries.push(:verse(point_verse(line, group, chant, list, intonation)))
-      group = if group == :a { :b } else { :a }
+      group = group.other()
     }
   }
 

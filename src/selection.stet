@@ -1,5 +1,5 @@
 // Reads the LIST of --only, and chooses the lines that it keeps.
-import ./input { Line }
+import ./input { BadInput, Line }
 import ./psalm { Group }
 import ./verse_file
 
@@ -18,10 +18,13 @@ fn Number.parse(typed: Str) -> Number? {
 // A number or a range in the LIST.
 pub type Item { typed: Text, first: Number, last: Number }
 
-pub data BadItem { message: Text }
+pub type Items = List<Item> where not it.is_empty()
 
-fn bad_item(typed: Str, reason: Str) -> BadItem {
-  BadItem { message: "--only: \"{typed}\" {reason}" }
+// The verses that were asked for. With no --only, that's all of them.
+pub type Selection = all | only(Items)
+
+fn bad_item(typed: Str, reason: Str) -> BadInput {
+  BadInput { message: "--only: \"{typed}\" {reason}" }
 }
 
 fn parse_item(typed: Str) -> Item {
@@ -33,7 +36,11 @@ fn parse_item(typed: Str) -> Item {
   Item { typed, first, last }
 }
 
-pub fn parse(list: Str) -> List<Item> { list.split(',').map(typed => parse_item(typed)) }
+// Joins the lists, of which there's one for each --only.
+pub fn parse(lists: [Text]) -> Selection {
+  items = lists.flat_map(list => list.split(',').map(typed => parse_item(typed)))
+  if items.is_empty() { :all } else { :only(items) }
+}
 
 const separators = ascii_set_where(char => char is not '0'..='9')
 
@@ -49,23 +56,28 @@ spec fn is_covered_by(line: Line, item: Item) -> Bool {
   number_of(line) is some(number) and not (number < item.first or item.last < number)
 }
 
-spec fn is_kept(line: Line, items: [Item]) -> Bool {
+spec fn is_kept(line: Line, selection: Selection) -> Bool {
+  :only(items) = selection else return true
   line.is_heading() or number_of(line) is none or any item in items { is_covered_by(line, item) }
 }
 
 // A heading has no number, so it's never left out.
-pub fn leaves_out(items: [Item], line: Line) -> Bool {
-  claim result == not is_kept(line, items)
+pub fn Selection.leaves_out(self, line: Line) -> Bool {
+  claim result == not is_kept(line, self)
 
+  :only(items) = self else return false
   number_of(line) is some(number) and not items.any(item => item.covers(number))
 }
 
-pub fn kept_lines(items: [Item], lines: [Line]) -> List<Line> {
-  claim succeeds == every item in items {
-    any line in lines { is_covered_by(line, item) }
+pub fn Selection.kept_lines(self, take lines: List<Line>) -> List<Line> {
+  claim succeeds == match self {
+    :all => true
+    :only(items) => every item in items {
+      any line in lines { is_covered_by(line, item) }
+    }
   }
 
-  claim if succeeds { result == lines.filter(line => is_kept(line, items)) }
+  claim if succeeds { result == lines.filter(line => is_kept(line, self)) }
 
   // No list costs the choir a heading or the Gloria, or leaves it with nothing to sing.
   claim if succeeds {
@@ -74,10 +86,11 @@ pub fn kept_lines(items: [Item], lines: [Line]) -> List<Line> {
     }
   }
 
-  claim if succeeds and not items.is_empty() {
+  claim if succeeds and self is :only(_) {
     any line in result { not line.is_heading() }
   }
 
+  :only(items) = self else return lines
   numbers = lines.filter_map(line => number_of(line))
   for item in items {
     if not numbers.any(number => item.covers(number)) {
@@ -85,7 +98,7 @@ pub fn kept_lines(items: [Item], lines: [Line]) -> List<Line> {
     }
   }
 
-  kept = lines.filter(line => not leaves_out(items, line))
+  kept = lines.filter(line => not @leaves_out(line))
   prove if items.first() is some(item) {
     lines.find_where(line => is_covered_by(line, item)) is some(at)
       and not lines[at].is_heading()
@@ -97,8 +110,8 @@ pub fn kept_lines(items: [Item], lines: [Line]) -> List<Line> {
 
 // Returns the group that the first kept verse has in the full copy. The later ones can't all keep
 // theirs, since one group would then sing both sides of a gap of one verse.
-pub fn first_group(items: [Item], lines: [Line]) -> Group {
-  claim if lines.find_where(line => not line.is_heading() and is_kept(line, items)) is some(at) {
+pub fn Selection.first_group(self, lines: [Line]) -> Group {
+  claim if lines.find_where(line => not line.is_heading() and is_kept(line, self)) is some(at) {
     (result == :a) == (lines[..at].count(line => not line.is_heading()) % 2 == 0)
   }
 
@@ -107,8 +120,8 @@ pub fn first_group(items: [Item], lines: [Line]) -> Group {
     invariant (group == :a) == (lines[..at].count(done => not done.is_heading()) % 2 == 0)
 
     if line.is_heading() { continue }
-    if not leaves_out(items, line) { break }
-    group = if group == :a { :b } else { :a }
+    if not @leaves_out(line) { break }
+    group = group.other()
   }
 
   group

@@ -1,11 +1,11 @@
 // Returns the first word of each line that's kept.
 fn kept(list: Str, verses: Str) -> Text {
-  lines = kept_lines(parse(list), input.read_lines(verses))
+  lines = parse([list]).kept_lines(input.read_lines(verses))
   lines.map(line => line.text.cut(' ').0).join(" ")
 }
 
 fn refusal(list: Str, verses: Str = "1 O") -> Text {
-  _ = kept(list, verses) catch BadItem(item) { return item.message }
+  _ = kept(list, verses) catch BadInput(bad) { return bad.message }
   "not refused"
 }
 
@@ -13,6 +13,12 @@ test "items may overlap and come in any order, and a range may run past the last
   verses = "1 O\n2 O\n3 O\n9 O\n10 O\n11 O\n100 O"
   expect kept("10-500,2,1-2,02,2-2", verses) == "1 2 10 11 100"
   expect kept("0-1,4-10", verses) == "1 9 10"
+}
+
+test "with no list, every line is kept" {
+  lines = input.read_lines("# Psalm\n2 O\nGlory")
+  expect parse([]).kept_lines(lines) == lines
+  expect parse([]).first_group(lines) == :a
 }
 
 test "the last run of digits counts, in every psalm" {
@@ -32,7 +38,7 @@ test "numbers are compared by their values" (first: u8, last: u16, number: u8) {
     expect refusal(list) == "--only: \"{list}\" runs backward"
   } else {
     line = Line { number: 1, text: "{number.zero_pad(3)} O" }
-    expect leaves_out(parse(list), line) == (number < first or number > last)
+    expect parse([list]).leaves_out(line) == (number < first or number > last)
   }
 }
 
