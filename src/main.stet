@@ -5,12 +5,14 @@
 import cli
 import io
 import system
+import ./flags { Flag }
 import ./input { BadInput, Mistake }
 import ./pattern
-import ./psalm { Flag }
+import ./psalm
 import ./selection
 import ./sheet
 import ./syllable_list
+import ./unlisted
 import ./verse_file
 
 type Width = Int where it >= 1
@@ -58,9 +60,9 @@ fn print(text: Str) {
 
 // Writes each flag on standard error, where it's seen even if the output goes to a file. Returns
 // the exit code.
-fn report(file: cli.File, flags: [Flag]) -> u8 {
-  for flag in flags { print_error(locate(file, flag.line_number, flag.message)) }
-  if flags.is_empty() { 0 } else { 1 }
+fn report(file: cli.File, found: [Flag]) -> u8 {
+  for flag in found { print_error(locate(file, flag.line_number, flag.message)) }
+  if found.is_empty() { 0 } else { 1 }
 }
 
 fn run(options: Options) -> u8 {
@@ -78,13 +80,13 @@ fn run(options: Options) -> u8 {
   kept = wanted.kept_lines(lines)
   entries = psalm.point(kept, chant, list, options.canticle, first_group)
   if options.unlisted {
-    (unlisted, passed_over) = psalm.unlisted_words(entries, chant, list)
-    print(unlisted.map(word => "{word}\n").join(""))
+    (missing, passed_over) = unlisted.find(entries, chant, list)
+    print(missing.map(word => "{word}\n").join(""))
     return report(options.verses, passed_over)
   }
 
   print(sheet.render(entries, options.width))
-  report(options.verses, psalm.flags(entries))
+  report(options.verses, flags.find(entries))
 }
 
 fn main() -> u8 {
