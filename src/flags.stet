@@ -1,19 +1,22 @@
 // Words a psalm's problems for standard error.
 import ./problems { Problem }
-import ./psalm { Entry, Verse }
+import ./psalm { Entry }
+import ./splitting { Role }
 
 pub data Flag { line_number: Int, message: Text }
 
-pub fn flag(verse: Verse, part: Size, problem: Problem) -> Flag {
-  Flag { line_number: verse.line_number, message: verse.role_of(part).prefix + problem.message() }
+pub fn Flag.new(line_number: Int, role: Role, problem: Problem) -> Flag {
+  Flag { line_number, message: role.prefix + problem.message() }
 }
 
 pub fn find(entries: [Entry]) -> List<Flag> {
   var found = List<Flag>()
   for entry in entries {
     :verse(verse) = entry else continue
-    for at, part in verse.parts {
-      if part is :flagged(_, problem) { found.push(flag(verse, at, problem)) }
+    for part in verse.parts {
+      if part.outcome is :flagged(_, problem) {
+        found.push(Flag(verse.line_number, part.role, problem))
+      }
     }
   }
 

@@ -21,7 +21,7 @@ pub type Pointing {
   claim @intoned.size == @steps.size
   claim every syllable in @intoned { syllable.marks.placement is none }
 
-pub type Part = pointed(Pointing) | flagged(typed: Text, problem: Problem)
+pub type Outcome = pointed(Pointing) | flagged(typed: Text, problem: Problem)
 
 // Explains why there's no fit, so that the volunteer knows what to change.
 fn diagnose(melody: Melody, marks: [Marks]) -> Problem {
@@ -53,7 +53,7 @@ spec fn cannot_fit(melody: Melody, given: [Syllable], skipped: Size) -> Bool {
 }
 
 // `intonation` is empty unless the half-line is due one.
-pub fn point(typed: Str, melody: Melody, list: SyllableList, intonation: [Step] = []) -> Part {
+pub fn point(typed: Str, melody: Melody, list: SyllableList, intonation: [Step] = []) -> Outcome {
   claim if result is :flagged(text, _) { text == typed }
   claim if result is :pointed(pointing) { pointing.melody == melody }
 

@@ -1,4 +1,4 @@
-fn pointed(typed: Str, intonation: [Step] = []) -> Part {
+fn pointed(typed: Str, intonation: [Step] = []) -> Outcome {
   melody = pattern.melody_of("c | b ^a (g) g")
   list = syllable_list.parse("the Lord is my shep-herd")
   point(typed, melody, list, intonation)

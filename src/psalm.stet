@@ -2,7 +2,8 @@
 import ./input { Line }
 import ./marked_text
 import ./pattern { Pattern, Step }
-import ./pointing { Part }
+import ./pointing { Outcome }
+import ./splitting { Piece, Role }
 import ./syllable_list { SyllableList }
 import ./syllables
 import ./verse_file
@@ -14,60 +15,24 @@ pub fn Group.other(self) -> Group {
   if self == :a { :b } else { :a }
 }
 
-// `parts` has the verse's flex, if it has one, and then its two halves. Or else it has the whole
-// verse, flagged, if that doesn't have two. `number` is empty if the verse has none.
+// A piece of a verse, once it's been pointed or flagged.
+pub data Part { role: Role, outcome: Outcome }
+
+// `number` is empty if the verse has none.
 pub data Verse { line_number: Int, number: Text, group: Group, parts: List<Part> }
-
-// What a part is to its verse. `prefix` names it on standard error, and `suffix` follows its words.
-pub table Role | prefix: Str     | suffix: Str {
-  whole        | ""              | ""
-  flex         | "flex: "        | " †"
-  first        | "first half: "  | " *"
-  second       | "second half: " | ""
-}
-
-pub fn Verse.role_of(self, part: Size) -> Role {
-  if @parts.size == 1 { return :whole }
-  match @parts.size - part {
-    1 => :second
-    2 => :first
-    else => :flex
-  }
-}
 
 pub type Entry = heading(Text) | verse(Verse)
 
-// Says that `parts` has the words before a † on the flex's melody, and the rest on the first.
-// Only the part that opens the verse gets the intonation.
-spec fn is_first_half_of(
-  parts: [Part],
-  text: Str,
-  chant: Pattern,
-  list: SyllableList,
-  intonation: [Step],
-) -> Bool {
-  if chant.flex is some(flex) and text.cut_text("†") is (before, some(after)) {
-    if after.contains("†") {
-      parts is [:flagged(whole, :misplaced_dagger)] and whole == text
-    } else {
-      parts.size == 2
-        and parts[0] == pointing.point(before.trim(), flex, list, intonation)
-        and parts[1] == pointing.point(after.trim(), chant.first, list)
-    }
-  } else {
-    parts.size == 1 and parts[0] == pointing.point(text, chant.first, list, intonation)
+spec fn is_part_of(part: Part, piece: Piece, list: SyllableList, intonation: [Step]) -> Bool {
+  part.role == piece.role and match piece.form {
+    :half_line(melody) => part.outcome == pointing.point(piece.typed, melody, list, intonation)
+    :misdivided(problem, _) =>
+      part.outcome is :flagged(typed, reason) and typed == piece.typed and reason == problem
   }
 }
 
-spec fn is_second_half_of(part: Part, text: Str, chant: Pattern, list: SyllableList) -> Bool {
-  if chant.flex is not none and text.contains("†") {
-    part is :flagged(whole, :misplaced_dagger) and whole == text
-  } else {
-    part == pointing.point(text, chant.second, list)
-  }
-}
-
-// Says that each half of the line was pointed from its own text, and to its own melody.
+// Says that each piece of the line was pointed from its own text, and to its own melody. Only the
+// one that opens the verse gets the intonation. splitting_rules.stet says what the pieces are.
 spec fn is_verse_of(
   verse: Verse,
   line: Line,
@@ -76,42 +41,22 @@ spec fn is_verse_of(
   intonation: [Step],
 ) -> Bool {
   (number, text) = verse_file.split_number(line.text)
+  pieces = splitting.split(text, chant)
   verse.line_number == line.number
     and verse.number == number
-    and if text.cut('*') is (first, some(second)) and not second.has('*') {
-      last = verse.parts.size - 1
-      last > 0
-        and is_first_half_of(verse.parts[..last], first.trim(), chant, list, intonation)
-        and is_second_half_of(verse.parts[last], second.trim(), chant, list)
-    } else {
-      verse.parts is [:flagged(whole, :not_two_halves)] and whole == text
+    and verse.parts.size == pieces.size
+    and every at in 0..pieces.size {
+      is_part_of(verse.parts[at], pieces[at], list, if at == 0 { intonation } else { [] })
     }
 }
 
-fn point_first_half(
-  text: Str,
-  chant: Pattern,
-  list: SyllableList,
-  intonation: [Step],
-) -> List<Part> {
-  claim is_first_half_of(result, text, chant, list, intonation)
-
-  if chant.flex is some(flex) and text.contains("†") {
-    [before, after] = text.split_text("†") else return [:flagged(text, :misplaced_dagger)]
-    [
-      pointing.point(before.trim(), flex, list, intonation),
-      pointing.point(after.trim(), chant.first, list),
-    ]
-  } else {
-    [pointing.point(text, chant.first, list, intonation)]
+fn point_piece(piece: Piece, list: SyllableList, intonation: [Step]) -> Part {
+  outcome: Outcome = match piece.form {
+    :half_line(melody) => pointing.point(piece.typed, melody, list, intonation)
+    :misdivided(problem, _) => :flagged(piece.typed, problem)
   }
-}
 
-fn point_second_half(text: Str, chant: Pattern, list: SyllableList) -> Part {
-  claim is_second_half_of(result, text, chant, list)
-
-  if chant.flex is not none and text.contains("†") { return :flagged(text, :misplaced_dagger) }
-  pointing.point(text, chant.second, list)
+  Part { role: piece.role, outcome }
 }
 
 fn point_verse(
@@ -126,24 +71,20 @@ fn point_verse(
   // The choir never starts an intonation in the middle of a verse, or breaks one off, and it goes
   // without one only where the editor placed one of its syllables.
   claim every at, part in result.parts {
-    if part is :pointed(half) {
-      first = half.syllables.first_items(intonation.size)
-      (at == 0 and half.steps == intonation)
-        or (half.steps.is_empty()
+    if part.outcome is :pointed(half_line) {
+      first = half_line.syllables.first_items(intonation.size)
+      (at == 0 and half_line.steps == intonation)
+        or (half_line.steps.is_empty()
           and (at > 0 or first.any(syllable => syllable.marks.placement is not none)))
     }
   }
 
   (number, text) = verse_file.split_number(line.text)
-  parts: List<Part> = match text.split('*').list() {
-    [first, second] => {
-      var halves = point_first_half(first.trim(), chant, list, intonation)
-      halves.push(point_second_half(second.trim(), chant, list))
-      halves
-    }
-    else => [:flagged(text, :not_two_halves)]
-  }
-
+  pieces = splitting.split(text, chant)
+  parts = List.filled_by(
+    pieces.size,
+    at => point_piece(pieces[at], list, if at == 0 { intonation } else { [] }),
+  )
   Verse { line_number: line.number, number, group, parts }
 }
 

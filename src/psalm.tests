@@ -7,7 +7,7 @@ fn summary(entry: Entry) -> Text {
   match entry {
     :heading(text) => text
     :verse(verse) => {
-      parts = verse.parts.map(part => match part {
+      parts = verse.parts.map(part => match part.outcome {
         :pointed(half) => "on {half.melody[0].pitch}"
         :flagged(typed, _) => "flagged {typed}"
       })
@@ -47,7 +47,7 @@ fn steps_sung(text: Str, is_canticle: Bool = false) -> List<Text> {
   entries = point(input.read_lines(text), chant, list, is_canticle)
   entries.filter_map(entry => {
     :verse(verse) = entry else return none
-    counts = verse.parts.map(part => match part {
+    counts = verse.parts.map(part => match part.outcome {
       :pointed(half) => "{half.steps.size}"
       :flagged(_, _) => Text("!")
     })

@@ -1,7 +1,6 @@
 // Lays out the choir's copy.
 import unicode
-import ./pointing { Part }
-import ./psalm { Entry, Group, Verse }
+import ./psalm { Entry, Group, Part, Verse }
 import ./underlay { Block }
 
 const key = "Key: | leave the reciting note, ^ accent, ( ) extra note, ~ same syllable"
@@ -31,27 +30,25 @@ fn wrap(blocks: [Block], width: Int) -> List<Block> {
   rows
 }
 
-// `suffix` is the † or the *, if one follows this part.
-fn blocks_of(part: Part, suffix: Str) -> List<Block> {
-  var blocks = match part {
+// The last block ends with the † or the *, if one follows this part.
+fn blocks_of(part: Part) -> List<Block> {
+  var blocks = match part.outcome {
     :pointed(half) => underlay.blocks(half)
     :flagged(typed, _) => typed.split(' ').map(word => Block { text: "{word} " })
   }
 
   edit last = blocks.last() else panic("even an empty part has a block")
-  last.text = "{last.text.trim_end()}{suffix}".trim_start()
+  last.text = "{last.text.trim_end()}{part.role.suffix}".trim_start()
   blocks
 }
 
 fn verse_text(verse: Verse, margin_width: Int, width: Int) -> Text {
   var lines = List<Text>()
   for at, part in verse.parts {
-    role = verse.role_of(at)
-    margin = " ".repeat(margin_width) + if role == :second { indent } else { "" }
-    if part is :flagged(_, problem) { lines.push("{margin}!! {problem.message()}") }
+    margin = " ".repeat(margin_width) + if part.role == :second { indent } else { "" }
+    if part.outcome is :flagged(_, problem) { lines.push("{margin}!! {problem.message()}") }
 
-    blocks = blocks_of(part, role.suffix)
-    for index, row in wrap(blocks, width - margin.size) {
+    for index, row in wrap(blocks_of(part), width - margin.size) {
       if not row.notes.is_blank() { lines.push(margin + row.notes) }
       start = if at == 0 and index == 0 {
         unicode.pad_end(label(verse), margin_width)

@@ -2,8 +2,7 @@
 import ./flags { Flag }
 import ./marked_text
 import ./pattern { Pattern }
-import ./pointing { Part }
-import ./psalm { Entry }
+import ./psalm { Entry, Part }
 import ./syllable_list { SyllableList }
 import ./syllables
 import ./words
@@ -22,7 +21,7 @@ spec fn is_half_covered(half: Str, chant: Pattern, list: SyllableList) -> Bool {
 
 // A pointed part was divided, so it can't have an unlisted word.
 spec fn is_part_covered(part: Part, chant: Pattern, list: SyllableList) -> Bool {
-  :flagged(typed, _) = part else return true
+  :flagged(typed, _) = part.outcome else return true
   every half in typed.split('*').list() { is_half_covered(half, chant, list) }
 }
 
@@ -61,7 +60,7 @@ pub fn find(entries: [Entry], chant: Pattern, list: SyllableList) -> (List<Text>
           and every done in 0..at { is_part_covered(verse.parts[done], chant, list) }
       }
 
-      :flagged(typed, _) = part else continue
+      :flagged(typed, _) = part.outcome else continue
       spec was_empty = unlisted.is_empty() and passed_over.is_empty()
       halves = half_lines(typed, chant)
       for count, half in halves {
@@ -73,7 +72,7 @@ pub fn find(entries: [Entry], chant: Pattern, list: SyllableList) -> (List<Text>
 
         // If its marks can't be read, there's no telling what its words are.
         marked = marked_text.parse(half) catch problem {
-          passed_over.push(flags.flag(verse, at, problem))
+          passed_over.push(Flag(verse.line_number, part.role, problem))
           continue
         }
 
