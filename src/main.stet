@@ -78,13 +78,13 @@ fn run(options: Options) -> u8 {
     load(options.verses, contents => verse_file.parse(contents, line => wanted.leaves_out(line)))
   first_group = wanted.first_group(lines)
   kept = wanted.kept_lines(lines)
-  entries = psalm.point(kept, chant, list, options.canticle, first_group)
   if options.unlisted {
-    (missing, passed_over) = unlisted.find(entries, chant, list)
-    print(missing.map(word => "{word}\n").join(""))
-    return report(options.verses, passed_over)
+    findings = unlisted.find(kept, chant, list)
+    print(findings.missing.map((_, word) => "{word}\n").join(""))
+    return report(options.verses, findings.passed_over)
   }
 
+  entries = psalm.point(kept, chant, list, options.canticle, first_group)
   print(sheet.render(entries, options.width))
   report(options.verses, flags.find(entries))
 }

@@ -5,18 +5,29 @@ spec fn is_half_line(piece: Piece, role: Role, text: Str, melody: Melody) -> Boo
   piece.role == role and piece.typed == text and piece.form is :half_line(own) and own == melody
 }
 
-spec fn is_misdivided(piece: Piece, role: Role, text: Str, problem: Problem) -> Bool {
+spec fn is_misdivided(
+  piece: Piece,
+  role: Role,
+  text: Str,
+  problem: Problem,
+  stretches: [Str],
+) -> Bool {
   piece.role == role
     and piece.typed == text
-    and piece.form is :misdivided(own, _)
-    and own == problem
+    and piece.form is :misdivided(reason, own)
+    and reason == problem
+    and own == stretches
+}
+
+spec fn has_misplaced_dagger(piece: Piece, role: Role, text: Str) -> Bool {
+  is_misdivided(piece, role, text, :misplaced_dagger, text.split_text("†").list())
 }
 
 // Says that `pieces` has the words before a † on the flex's melody, and the rest on the first.
 spec fn is_first_half_of(pieces: [Piece], text: Str, chant: Pattern) -> Bool {
   if chant.flex is some(flex) and text.cut_text("†") is (before, some(after)) {
     if after.contains("†") {
-      pieces.size == 1 and is_misdivided(pieces[0], :first, text, :misplaced_dagger)
+      pieces.size == 1 and has_misplaced_dagger(pieces[0], :first, text)
     } else {
       pieces.size == 2
         and is_half_line(pieces[0], :flex, before.trim(), flex)
@@ -29,7 +40,7 @@ spec fn is_first_half_of(pieces: [Piece], text: Str, chant: Pattern) -> Bool {
 
 spec fn is_second_half_of(piece: Piece, text: Str, chant: Pattern) -> Bool {
   if chant.flex is not none and text.contains("†") {
-    is_misdivided(piece, :second, text, :misplaced_dagger)
+    has_misplaced_dagger(piece, :second, text)
   } else {
     is_half_line(piece, :second, text, chant.second)
   }
@@ -43,6 +54,13 @@ spec fn are_pieces_of(pieces: [Piece], text: Str, chant: Pattern) -> Bool {
       and is_first_half_of(pieces[..last], first.trim(), chant)
       and is_second_half_of(pieces[last], second.trim(), chant)
   } else {
-    pieces.size == 1 and is_misdivided(pieces[0], :whole, text, :not_two_halves)
+    halves = text.split('*').list()
+    stretches = if chant.flex is none {
+      halves
+    } else {
+      halves.flat_map(half => half.split_text("†").list())
+    }
+
+    pieces.size == 1 and is_misdivided(pieces[0], :whole, text, :not_two_halves, stretches)
   }
 }
