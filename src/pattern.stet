@@ -40,6 +40,19 @@ fn is_melody(notes: [Note]) -> Bool {
     and notes[1..].all(note => note.kind != :reciting)
 }
 
+// What a line of the pattern begins with, before a colon. `separator` can part two of its pitches,
+// and `repeated` is the message for a second such line.
+table Label  | is_optional: Bool | separator: Str | repeated: Str {
+  first      | false             | "|"            | "the first half already has a melody"
+  second     | false             | "|"            | "the second half already has a melody"
+  intonation | true              | "~"            | "there's already an intonation"
+  flex       | true              | "|"            | "the flex already has a melody"
+}
+
+fn Label.typed(self) -> Text { "{@name}:" }
+
+fn Label.begins(self, line: Line) -> Bool { line.text.starts_with(@typed()) }
+
 const signs = ascii_set("|^~()")
 
 fn is_pitch(text: Str) -> Bool { not text.is_empty() and text.find_in(signs) is none }
@@ -58,18 +71,6 @@ fn parse_note(word: Str) -> Note? {
   if is_pitch(note.pitch) { note } else { none }
 }
 
-// Dropping the rest of the line would be a guess, since "f #" may be a mistyped sharp. `separator`
-// is the sign that parts two pitches even with no space around it.
-fn refuse_comment(line: Line, separator: Str) {
-  if line.text.replace(separator, " ")
-      .words()
-      .any(word => word.trim_chars(signs).starts_with("#")) {
-    fail line.mistake(
-      "a pitch can't begin with #: a comment needs a line of its own, and a sharp goes after its note"
-    )
-  }
-}
-
 // What some keyboards give in place of a sign.
 table LookAlike      | typed: Str | sign: Str {
   circumflex         | "\u{2c6}"  | "^"
@@ -81,9 +82,22 @@ table LookAlike      | typed: Str | sign: Str {
   wide_right_bracket | "\u{ff09}" | ")"
 }
 
-// A look-alike would pass for part of a pitch's name, yet the copy would seem to show the sign.
-fn refuse_look_alikes(line: Line) {
-  for word in line.text.replace("|", " ").words() {
+// Splits a line at its spaces and at `separator`, which needs no space around it.
+fn words_of(line: Line, separator: Str) -> List<Text> {
+  line.text.replace(separator, " ").words().map(word => Text(word))
+}
+
+// Refuses what would pass for a pitch, but surely wasn't meant as one.
+fn refuse_false_pitches(line: Line, label: Label) {
+  // Dropping the rest of the line would be a guess, since "f #" may be a mistyped sharp.
+  if words_of(line, label.separator).any(word => word.trim_chars(signs).starts_with("#")) {
+    fail line.mistake(
+      "a pitch can't begin with #: a comment needs a line of its own, and a sharp goes after its note"
+    )
+  }
+
+  // The copy would seem to show the sign. A step such as g~a is quoted whole.
+  for word in words_of(line, "|") {
     found = LookAlike.all.filter(look_alike => word.contains(look_alike.typed))
     if found.is_empty() { continue }
 
@@ -93,8 +107,6 @@ fn refuse_look_alikes(line: Line) {
 }
 
 fn parse_melody(line: Line) -> Melody {
-  refuse_comment(line, separator: "|")
-  refuse_look_alikes(line)
   (before, some(ending)) = line.text.cut('|')
     else fail line.mistake("expected a | between the reciting note and the ending")
 
@@ -113,25 +125,25 @@ fn parse_melody(line: Line) -> Melody {
   Melody.of(notes) else fail line.mistake("the ending has to begin with a plain or accented note")
 }
 
-// Returns the line that begins with `label`, without it. `repeated` is the message for a second
-// one.
-fn find_line(lines: [Line], label: Str, repeated: Str) -> Line? {
-  match lines.filter(line => line.text.starts_with(label)) {
-    [] => none
-    [line] => Line { ..line, text: line.text.trim_prefix(label) }
-    [_, again, ..] => fail again.mistake(repeated)
-  }
+// Returns the line that begins with the label, without it.
+fn find_line(lines: [Line], label: Label) -> Line? {
+  found = lines.filter(line => label.begins(line))
+  if found.get(1) is some(again) { fail again.mistake(label.repeated) }
+
+  labeled = try found.first()
+  line = Line { ..labeled, text: labeled.text.trim_prefix(label.typed()) }
+  refuse_false_pitches(line, label)
+  line
 }
 
-fn find_melody(lines: [Line], half: Str) -> Melody {
-  label = "{half}:"
-  line = find_line(lines, label, "the {half} half already has a melody")
-    else fail Mistake { line_number: none, message: "no line begins with \"{label}\"" }
+fn find_melody(lines: [Line], label: Label) -> Melody {
+  line = find_line(lines, label)
+    else fail Mistake { line_number: none, message: "no line begins with \"{label.typed()}\"" }
   parse_melody(line)
 }
 
 fn find_flex(lines: [Line], first: Melody) -> Melody? {
-  line = try find_line(lines, "flex:", "the flex already has a melody")
+  line = try find_line(lines, :flex)
   flex = parse_melody(line)
   if flex[0] != first[0] {
     fail line.mistake("the flex has to have the first half's reciting note, {first[0].pitch}")
@@ -141,10 +153,7 @@ fn find_flex(lines: [Line], first: Melody) -> Melody? {
 }
 
 fn find_intonation(lines: [Line]) -> List<Step> {
-  line = find_line(lines, "intonation:", "there's already an intonation") else return []
-  refuse_comment(line, separator: "~")
-  refuse_look_alikes(line)
-
+  line = find_line(lines, :intonation) else return []
   var steps = List<Step>()
   for word in line.text.words() {
     if not word.split('~').all(pitch => is_pitch(pitch)) {
@@ -158,19 +167,21 @@ fn find_intonation(lines: [Line]) -> List<Step> {
   steps
 }
 
-const labels: List<Text> = ["intonation:", "flex:", "first:", "second:"]
+fn quoted_labels(is_optional: Bool) -> Text {
+  labels = Label.all.filter(label => label.is_optional == is_optional)
+  labels.map(label => "\"{label.typed()}\"").join(" or ")
+}
 
 pub fn parse(contents: [u8]) -> Pattern {
   lines = input.read_lines(contents)
   for line in lines {
-    if not (line.is_comment() or labels.any(label => line.text.starts_with(label))) {
-      fail line.mistake(
-        "expected \"first:\" or \"second:\", or an optional \"intonation:\" or \"flex:\""
-      )
+    if not (line.is_comment() or Label.all.any(label => label.begins(line))) {
+      required = quoted_labels(is_optional: false)
+      fail line.mistake("expected {required}, or an optional {quoted_labels(is_optional: true)}")
     }
   }
 
-  first = find_melody(lines, "first")
-  second = find_melody(lines, "second")
+  first = find_melody(lines, :first)
+  second = find_melody(lines, :second)
   Pattern { intonation: find_intonation(lines), flex: find_flex(lines, first), first, second }
 }

@@ -154,3 +154,14 @@ test "each look-alike in a note is named" {
   expect refusal("first: c | ^d （c） ˜c")
     == "1: \"（c）\" has a look-alike of a sign: type ( in place of （, and ) in place of ）"
 }
+
+test "a | parts the pitches of a melody, and a ~ those of an intonation" {
+  expect refusal("first: c | d~#c") == "1: \"d~#c\" isn't a note: write it like g, ^g, (g) or ~g"
+  expect refusal("{halves}intonation: g|#a").starts_with("3: \"g|#a\" isn't a step")
+  expect refusal("{halves}intonation: g~ˆa").starts_with("3: \"g~ˆa\" has a look-alike")
+  expect refusal("{halves}intonation: g|ˆa").starts_with("3: \"ˆa\" has a look-alike")
+}
+
+test "a # is refused before a look-alike, wherever it is in the line" {
+  expect refusal("first: c | ˆd # mediant").starts_with("1: a pitch can't begin with #")
+}
