@@ -20,6 +20,8 @@ proof fn slashes_rise(marked: MarkedText, first: Int, end: Int) {
 }
 
 // Wherever a word's slashes are, each of its syllables has a letter.
+//
+// Keep this, though nothing calls it. It's a result and not a step, and README.md relies on it.
 pub proof fn slashes_leave_letters(marked: MarkedText, list: SyllableList, found: [Word], at: Int) {
   require words.are_words(marked.glyphs, found, marked.glyphs.size), 0 <= at < found.size
   claim if has_slash(marked, found[at]) {

@@ -1,8 +1,10 @@
-// The reader passes over a whole placement at once. This shows that it misses nothing by that.
+// These proofs help to show that `parse` reads a half-line as mark_rules.stet says, and that no
+// mark moves to another word.
 part of marked_text
 
+// The reader passes over a whole placement at once. This shows that it misses nothing by that.
 proof fn brackets_are_silent(typed: [Text], open: Int, end: Int) {
-  require role_at(typed, open) == :placement, open < end <= typed.size
+  require kind_at(typed, open) == :placement, open < end <= typed.size
   require every at in open + 1..end - 1 { typed[at] != ">" }
   decreases end - open
   claim every at in open + 1..end { is_bracketed(typed, at) }

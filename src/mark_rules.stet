@@ -3,7 +3,7 @@
 part of marked_text
 
 // A `placement` is its opening <, and the rest of it is `bracketed`.
-spec type Role = letter | space | punctuation | stress | slash | bar | placement | bracketed
+spec type GlyphKind = letter | space | punctuation | stress | slash | bar | placement | bracketed
 
 // Says that `at` comes after a <, and no later than the > that closes it.
 spec fn is_bracketed(typed: [Text], at: Int) -> Bool {
@@ -12,7 +12,7 @@ spec fn is_bracketed(typed: [Text], at: Int) -> Bool {
     and (typed[at - 1] == "<" or is_bracketed(typed, at - 1))
 }
 
-spec fn role_at(typed: [Text], at: Int) -> Role {
+spec fn kind_at(typed: [Text], at: Int) -> GlyphKind {
   if not 0 <= at < typed.size or is_bracketed(typed, at) { return :bracketed }
   match typed[at] {
     "^" => :stress
@@ -31,7 +31,7 @@ spec fn sung(typed: [Text], end: Int) -> [Int] {
 
   if end <= 0 { return [] }
   before = sung(typed, end - 1)
-  match role_at(typed, end - 1) {
+  match kind_at(typed, end - 1) {
     :letter | :punctuation => before + [end - 1]
     :space if before.last() is some(last) and typed[last] != " " => before + [end - 1]
     else => before
@@ -52,30 +52,30 @@ spec fn placement_named(text: [u8]) -> Placement? {
 
 // The notes that the | or the < at `at` gives.
 spec fn placement_at(typed: [Text], at: Int) -> Placement? {
-  if role_at(typed, at) == :bar { return Placement { first: 1, last: 1 } }
-  if role_at(typed, at) != :placement { return none }
+  if kind_at(typed, at) == :bar { return Placement { first: 1, last: 1 } }
+  if kind_at(typed, at) != :placement { return none }
   size = try typed[at + 1..].find_where(inside => inside == ">")
   placement_named(typed[at + 1..at + 1 + size].join(""))
 }
 
-spec fn is_placement(typed: [Text], at: Int) -> Bool { role_at(typed, at) is :bar | :placement }
+spec fn is_placement(typed: [Text], at: Int) -> Bool { kind_at(typed, at) is :bar | :placement }
 
 // Says that there's no letter between `mark` and `at`, so that a letter at `at` gets that mark.
 spec fn reaches(typed: [Text], mark: Int, at: Int) -> Bool {
-  every between in mark..at { role_at(typed, between) != :letter }
+  every between in mark..at { kind_at(typed, between) != :letter }
 }
 
-spec fn is_after(typed: [Text], role: Role, at: Int) -> Bool {
-  any mark in 0..at { role_at(typed, mark) == role and reaches(typed, mark, at) }
+spec fn is_after(typed: [Text], kind: GlyphKind, at: Int) -> Bool {
+  any mark in 0..at { kind_at(typed, mark) == kind and reaches(typed, mark, at) }
 }
 
 // How many glyphs are sung before the first slash that reaches `at`.
 spec fn slash_before(typed: [Text], at: Int) -> Int? {
   claim (result is not none) == is_after(typed, :slash, at)
 
-  if at <= 0 or role_at(typed, at - 1) == :letter { return none }
+  if at <= 0 or kind_at(typed, at - 1) == :letter { return none }
   if slash_before(typed, at - 1) is some(earlier) { return earlier }
-  if role_at(typed, at - 1) == :slash { sung(typed, at - 1).size } else { none }
+  if kind_at(typed, at - 1) == :slash { sung(typed, at - 1).size } else { none }
 }
 
 // Says that `marks` has every mark that reaches `at`, and no other.
@@ -91,7 +91,7 @@ spec fn are_marks_before(typed: [Text], at: Int, marks: GlyphMarks) -> Bool {
 }
 
 spec fn are_marks_of(typed: [Text], at: Int, marks: GlyphMarks) -> Bool {
-  if role_at(typed, at) == :letter {
+  if kind_at(typed, at) == :letter {
     are_marks_before(typed, at, marks)
   } else {
     marks == GlyphMarks {}
@@ -118,7 +118,7 @@ spec fn needs_letter(typed: [Text], at: Int) -> Bool {
 
 // Says that the last thing before `at`, apart from marks, is a letter.
 spec fn follows_letter(typed: [Text], at: Int) -> Bool {
-  at > 0 and match role_at(typed, at - 1) {
+  at > 0 and match kind_at(typed, at - 1) {
     :letter => true
     :space | :punctuation => false
     else => follows_letter(typed, at - 1)
@@ -128,14 +128,14 @@ spec fn follows_letter(typed: [Text], at: Int) -> Bool {
 // Says that `at` is reached by a mark, other than a |, that was typed straight after a letter.
 spec fn is_after_trailing_mark(typed: [Text], at: Int) -> Bool {
   any mark in 0..at {
-    role_at(typed, mark) is :stress | :slash | :placement
+    kind_at(typed, mark) is :stress | :slash | :placement
       and follows_letter(typed, mark)
       and reaches(typed, mark, at)
   }
 }
 
 spec fn is_mistake(typed: [Text], at: Int) -> Bool {
-  match role_at(typed, at) {
+  match kind_at(typed, at) {
     :space => needs_letter(typed, at)
     :punctuation => is_after_trailing_mark(typed, at) and not words.is_apostrophe(typed[at])
     :bar => any earlier in 0..at { is_placement(typed, earlier) }

@@ -85,7 +85,7 @@ pub fn point(typed: Str, melody: Melody, list: SyllableList, intonation: [Step] 
 
   marks = divided.map(syllable => syllable.marks)
   is_placed = marks.first_items(intonation.size).any(syllable => syllable.placement is not none)
-  steps = if is_placed { intonation[..0] } else { intonation }
+  steps = if is_placed { [] } else { intonation }
   if steps.size <= marks.size and fitting.fit(melody, marks[steps.size..]) is some(starts) {
     intoned = copy divided[..steps.size]
     var rest = divided

@@ -71,10 +71,10 @@ fn point_verse(
   // The choir never starts an intonation in the middle of a verse, or breaks one off, and it goes
   // without one only where the editor placed one of its syllables.
   claim every at, part in result.parts {
-    if part.outcome is :pointed(half_line) {
-      first = half_line.syllables.first_items(intonation.size)
-      (at == 0 and half_line.steps == intonation)
-        or (half_line.steps.is_empty()
+    if part.outcome is :pointed(pointed) {
+      first = pointed.syllables.first_items(intonation.size)
+      (at == 0 and pointed.steps == intonation)
+        or (pointed.steps.is_empty()
           and (at > 0 or first.any(syllable => syllable.marks.placement is not none)))
     }
   }
@@ -137,7 +137,7 @@ pub fn point(
       entries.push(:heading(line.text.trim_prefix("#").trim()))
     } else {
       is_intoned = is_canticle or at == 0 or lines[at - 1].is_heading()
-      intonation = if is_intoned { chant.intonation[..] } else { chant.intonation[..0] }
+      intonation = if is_intoned { chant.intonation[..] } else { [] }
       entries.push(:verse(point_verse(line, group, chant, list, intonation)))
       group = group.other()
     }

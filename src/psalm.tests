@@ -1,4 +1,4 @@
-fn pointed(text: Str) -> List<Entry> {
+fn entries_of(text: Str) -> List<Entry> {
   chant = pattern.parse("first: c | d\nsecond: g | f")
   point(input.read_lines(text), chant, syllable_list.parse("sing praise"))
 }
@@ -8,7 +8,7 @@ fn summary(entry: Entry) -> Text {
     :heading(text) => text
     :verse(verse) => {
       parts = verse.parts.map(part => match part.outcome {
-        :pointed(half) => "on {half.melody[0].pitch}"
+        :pointed(pointed) => "on {pointed.melody[0].pitch}"
         :flagged(typed, _) => "flagged {typed}"
       })
 
@@ -37,7 +37,7 @@ test "the groups take turns, whatever the numbers, headings and flags" {
     "b [] flagged sing * sing * praise",
     "a [5] flagged , on g",
   ]
-  expect pointed(text).map(entry => summary(entry)) == expected
+  expect entries_of(text).map(entry => summary(entry)) == expected
 }
 
 // Returns how many steps are sung in each part of each verse, with ! for one that's flagged.
@@ -48,7 +48,7 @@ fn steps_sung(text: Str, is_canticle: Bool = false) -> List<Text> {
   entries.filter_map(entry => {
     :verse(verse) = entry else return none
     counts = verse.parts.map(part => match part.outcome {
-      :pointed(half) => "{half.steps.size}"
+      :pointed(pointed) => "{pointed.steps.size}"
       :flagged(_, _) => Text("!")
     })
 

@@ -33,7 +33,7 @@ fn wrap(blocks: [Block], width: Int) -> List<Block> {
 // The last block ends with the † or the *, if one follows this part.
 fn blocks_of(part: Part) -> List<Block> {
   var blocks = match part.outcome {
-    :pointed(half) => underlay.blocks(half)
+    :pointed(pointed) => underlay.blocks(pointed)
     :flagged(typed, _) => typed.split(' ').map(word => Block { text: "{word} " })
   }
 

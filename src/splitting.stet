@@ -24,7 +24,7 @@ fn stretches_of(half: Str, chant: Pattern) -> List<Str> {
   if chant.flex is none { [half] } else { half.split_text("†").list() }
 }
 
-fn split_first_half(half: Str, chant: Pattern) -> List<Piece> {
+fn first_half_pieces(half: Str, chant: Pattern) -> List<Piece> {
   claim is_first_half_of(result, half, chant)
 
   match stretches_of(half, chant) {
@@ -39,7 +39,7 @@ fn split_first_half(half: Str, chant: Pattern) -> List<Piece> {
   }
 }
 
-fn second_half(half: Str, chant: Pattern) -> Piece {
+fn second_half_piece(half: Str, chant: Pattern) -> Piece {
   claim is_second_half_of(result, half, chant)
 
   form: Form = match stretches_of(half, chant) {
@@ -61,7 +61,7 @@ pub fn split(verse: Str, chant: Pattern) -> List<Piece> {
     return [Piece { role: :whole, typed: verse, form: :misdivided(:not_two_halves, stretches) }]
   }
 
-  var pieces = split_first_half(first.trim(), chant)
-  pieces.push(second_half(second.trim(), chant))
+  var pieces = first_half_pieces(first.trim(), chant)
+  pieces.push(second_half_piece(second.trim(), chant))
   pieces
 }

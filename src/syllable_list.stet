@@ -4,10 +4,10 @@ import ./input { Line }
 import ./words
 
 // `breaks` has the position in the word of each syllable but the first.
-data Entry { breaks: List<Size>, line_number: Int }
+data Division { breaks: List<Size>, line_number: Int }
 
-pub type SyllableList { entries: Map<List<Text>, Entry> }
-  claim every key, entry in @entries { are_breaks(entry.breaks, key.size) }
+pub type SyllableList { divisions: Map<List<Text>, Division> }
+  claim every key, division in @divisions { are_breaks(division.breaks, key.size) }
 
 // Says that cutting a word of `size` glyphs at `breaks` leaves no syllable empty.
 pub spec fn are_breaks(breaks: [Size], size: Int) -> Bool {
@@ -19,7 +19,7 @@ pub spec fn are_breaks(breaks: [Size], size: Int) -> Bool {
 pub fn SyllableList.breaks_in(self, word: [Text]) -> List<Size>? {
   claim if result is some(breaks) { are_breaks(breaks, word.size) }
 
-  @entries.get(words.key_of(word))?.breaks
+  @divisions.get(words.key_of(word))?.breaks
 }
 
 fn is_syllable(glyphs: [Text]) -> Bool {
@@ -46,13 +46,13 @@ fn SyllableList.add(edit self, line: Line, typed: Str) {
 
   // This leaves out an apostrophe at either end, as a verse's words do.
   [word] = words.find_words(glyphs) else panic("letters and apostrophes make one word")
-  entry = Entry {
+  division = Division {
     breaks: starts[1..].map(start => Size(start - word.from)),
     line_number: line.number,
   }
 
-  listed = @entries.get_or_insert(words.key_of(glyphs[word.from..word.to]), entry)
-  if listed.breaks != entry.breaks {
+  listed = @divisions.get_or_insert(words.key_of(glyphs[word.from..word.to]), division)
+  if listed.breaks != division.breaks {
     fail line.mistake("\"{typed}\" is divided another way on line {listed.line_number}")
   }
 }
@@ -69,7 +69,7 @@ fn refuse_soft_hyphen(line: Line, typed: [u8]) {
 }
 
 pub fn parse(contents: [u8]) -> SyllableList {
-  var list = SyllableList { entries: Map() }
+  var list = SyllableList { divisions: Map() }
   typed_lines = input.typed_lines(contents)
   for line in input.read_lines(contents) {
     if line.is_comment() { continue }

@@ -33,46 +33,46 @@ fn sign(note: Note) -> Text {
 
 // Returns the notes of a syllable in the ending: its own, and any slurred ones that no other takes.
 // A placement's range leaves out the spare notes inside it, which are only for extra syllables.
-fn note_numbers(half: Pointing, at: Size) -> List<Size> {
-  require at < half.starts.size
-  claim result.first() == half.starts[at] and rises(result)
-  claim every number: Size { result.has(number) == is_shown(half, at, number) }
+fn note_numbers(pointed: Pointing, at: Size) -> List<Size> {
+  require at < pointed.starts.size
+  claim result.first() == pointed.starts[at] and rises(result)
+  claim every number: Size { result.has(number) == is_shown(pointed, at, number) }
 
-  start = half.starts[at]
-  last = half.syllables[at].marks.last_note(start)
-  next = half.starts.get(at + 1) else half.melody.size
+  start = pointed.starts[at]
+  last = pointed.syllables[at].marks.last_note(start)
+  next = pointed.starts.get(at + 1) else pointed.melody.size
 
   var numbers: List<Size> = [start]
   for number in start + 1..max(last + 1, next) {
     invariant every done: Size {
-      numbers.has(done) == (done < number and is_shown(half, at, done))
+      numbers.has(done) == (done < number and is_shown(pointed, at, done))
     }
 
-    if number == last or half.melody[number].kind != :spare { numbers.push(number) }
+    if number == last or pointed.melody[number].kind != :spare { numbers.push(number) }
   }
 
   numbers
 }
 
-fn notes_for(half: Pointing, at: Size) -> Text {
-  note_numbers(half, at).map(number => sign(half.melody[number])).join("~")
+fn notes_for(pointed: Pointing, at: Size) -> Text {
+  note_numbers(pointed, at).map(number => sign(pointed.melody[number])).join("~")
 }
 
 // Returns a block for each intoned or recited word, and then one for the whole ending. A word in
 // which the ending begins belongs to the ending.
-pub fn blocks(half: Pointing) -> List<Block> {
-  recited = half.starts.count(start => start == 0)
+pub fn blocks(pointed: Pointing) -> List<Block> {
+  recited = pointed.starts.count(start => start == 0)
   var done = List<Block>(), block = Block {}
-  for at, syllable in half.intoned {
-    is_before_bar = recited == 0 and at + 1 == half.intoned.size
+  for at, syllable in pointed.intoned {
+    is_before_bar = recited == 0 and at + 1 == pointed.intoned.size
     hyphen = if syllable.ends_word { "" } else if is_before_bar { "- " } else { "-" }
-    block.add(half.steps[at], syllable.text + hyphen)
+    block.add(pointed.steps[at], syllable.text + hyphen)
     if syllable.ends_word { done.push(replace(edit block, Block {})) }
   }
 
   // The reciting note is shown just once.
-  var pitch = half.melody[0].pitch, word = ""
-  for syllable in half.syllables[..recited] {
+  var pitch = pointed.melody[0].pitch, word = ""
+  for syllable in pointed.syllables[..recited] {
     word.add(syllable.text)
     if syllable.ends_word {
       block.add(replace(edit pitch, ""), replace(edit word, ""))
@@ -82,10 +82,10 @@ pub fn blocks(half: Pointing) -> List<Block> {
 
   if not word.is_empty() { block.add(pitch, "{word}- ") }
   block.add("|", "|")
-  for at in recited..half.syllables.size {
-    syllable = half.syllables[at]
+  for at in recited..pointed.syllables.size {
+    syllable = pointed.syllables[at]
     hyphen = if syllable.ends_word { "" } else { "-" }
-    block.add(notes_for(half, at), syllable.text + hyphen)
+    block.add(notes_for(pointed, at), syllable.text + hyphen)
   }
 
   done.push(block)

@@ -6,8 +6,8 @@ import ./syllable_list
 fn rows(melody: Str, typed: Str, intonation: [pattern.Step] = []) -> (Text, Text) {
   notes = pattern.melody_of(melody)
   list = syllable_list.parse("O he re-stor-eth my soul mer-ci-ful 主 よ")
-  :pointed(half) = pointing.point(typed, notes, list, intonation) else panic("it was flagged")
-  all = blocks(half)
+  :pointed(pointed) = pointing.point(typed, notes, list, intonation) else panic("it was flagged")
+  all = blocks(pointed)
   (
     all.map(block => block.notes).join("").trim_end(),
     all.map(block => block.text).join("").trim_end(),
