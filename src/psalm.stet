@@ -51,6 +51,8 @@ spec fn is_verse_of(
 }
 
 fn point_piece(piece: Piece, list: SyllableList, intonation: [Step]) -> Part {
+  claim is_part_of(result, piece, list, intonation)
+
   outcome: Outcome = match piece.form {
     :half_line(melody) => pointing.point(piece.typed, melody, list, intonation)
     :misdivided(problem, _) => :flagged(piece.typed, problem)

@@ -61,9 +61,10 @@ spec fn is_kept(line: Line, selection: Selection) -> Bool {
   line.is_heading() or number_of(line) is none or any item in items { is_covered_by(line, item) }
 }
 
-// A heading has no number, so it's never left out.
+// A line with no number, such as a heading, is never left out.
 pub fn Selection.leaves_out(self, line: Line) -> Bool {
   claim result == not is_kept(line, self)
+  claim if verse_file.split_number(line.text).0.is_empty() { not result }
 
   :only(items) = self else return false
   number_of(line) is some(number) and not items.any(item => item.covers(number))
