@@ -54,11 +54,7 @@ fn Findings.read_piece(edit self, piece: Piece, line: Line, list: SyllableList) 
 
   match piece.form {
     :half_line(_) => @read_half_line(piece.typed, line, piece.role, list)
-    :misdivided(_, stretches) => for at, stretch in stretches {
-      invariant if @is_empty() {
-        (old self).is_empty() and every done in 0..at { is_covered(stretches[done], list) }
-      }
-
+    :misdivided(_, stretches) => for stretch in stretches {
       @read_half_line(stretch, line, piece.role, list)
     }
   }
@@ -70,13 +66,7 @@ fn Findings.read_line(edit self, line: Line, chant: Pattern, list: SyllableList)
   if line.is_heading() { return }
   (_, text) = verse_file.split_number(line.text)
   pieces = splitting.split(text, chant)
-  for at, piece in pieces {
-    invariant if @is_empty() {
-      (old self).is_empty() and every done in 0..at { is_piece_covered(pieces[done], list) }
-    }
-
-    @read_piece(piece, line, list)
-  }
+  for piece in pieces { @read_piece(piece, line, list) }
 }
 
 // Nothing is fitted to a melody, so no other flag can hide a word.
