@@ -27,6 +27,7 @@ fn is_line_break(char: Char) -> Bool {
 // pasted text and joined files, and would split a word where the volunteer can see nothing.
 pub fn visible(typed: Str) -> Text {
   var text = ""
+  text.reserve(typed.size)
   for char in typed.chars {
     if char is not '\u{ad}' | '\u{200b}' | '\u{2060}' | '\u{feff}' { text.push_char(char) }
   }
@@ -52,12 +53,11 @@ fn decode(typed: [u8]) -> (Text, List<Flaw>) {
   utf8 = typed.utf8()
   shown = if utf8 is some(valid) { visible(valid) } else { visible(typed.utf8_lossy()) }
   text = unicode.words(shown).join(" ")
-  flaws = Flaw.all.filter(flaw => match flaw {
-    :not_utf8 => utf8 is none
-    :line_break => unicode.trim(shown).chars.any(char => is_line_break(char))
-    :unprintable => text.chars.any(char => char.is_unsafe_to_print())
-  })
 
+  var flaws = List<Flaw>()
+  if utf8 is none { flaws.push(:not_utf8) }
+  if unicode.trim(shown).chars.any(char => is_line_break(char)) { flaws.push(:line_break) }
+  if text.chars.any(char => char.is_unsafe_to_print()) { flaws.push(:unprintable) }
   (text, flaws)
 }
 
