@@ -52,7 +52,6 @@ These are the ones that neither SPEC.md nor README.md gives.
 - In a verse without exactly one `*`, `--unlisted` takes each stretch between them, or the whole verse, for a half-line. If the pattern has a flex, it does the same at each `†`, there and in a half that's flagged for its `†`. It reports the half-lines that it passes over in order. No other flag hides a word from it, or is reported by it.
 
 ### The copy
-- Each flag is repeated on standard error, with its line number, and with `flex`, `first half` or `second half` if the verse has two halves.
 - A `|` gets no space after a typed hyphen or dash, even after an intoned syllable, as in `lov-ing-| kind-ness`. But a dash that comes after a space opens the next word, so the `|` goes before it, as in `evil | —'tis`.
 - A syllable's notes begin over its first character, which may be punctuation that opens it. The reciting note is shown once, over a half-line's first recited syllable, even within a word.
 - Headings, flags and the key aren't wrapped. A word or an ending is never split across rows, even if it's wider than `--width`. An intonation may be, between its words.

@@ -1,12 +1,35 @@
 # point
 
-Points psalms for a choir. It fits marked verses to a chant's pattern, and prints a copy that shows where the singers leave the reciting note and which note each remaining syllable takes. Groups A and B sing alternate verses.
+`point` prints psalms for a choir to chant from.
 
-Build it with `stet build`, and run:
+In chant, most of a line is sung on one repeated note, which is called the *reciting note*. The last few syllables then move through a short melody, which is called the *ending*. Every line has different words, so someone has to mark where the singers leave the reciting note, and which note each remaining syllable takes. That job is called *pointing*, and this program does it. It also shares the verses between two groups, A and B, who sing in turn.
 
-    tmp/main examples/psalm-23.txt --syllables examples/syllables.txt --pattern examples/tone-8.txt
+## A first example
+You give the program three text files. The ones shown here are in the folder examples/.
 
-The copy needs a fixed-width font, and begins like this:
+**The verses** are in first-verses.txt. A `*` parts the two halves of each verse, and a `^` comes before a stressed syllable.
+
+    # Psalm 23
+    1 The Lord is my ^shepherd; * therefore can I lack ^nothing.
+    2 He shall feed me in a green ^pasture, * and lead me forth beside the waters of ^comfort.
+
+**The syllable list** is in first-syllables.txt. It has every word of the verses, with hyphens between the syllables.
+
+    the Lord is my shep-herd there-fore can I lack noth-ing
+    he shall feed me in a green pas-ture and lead forth be-side wa-ters of com-fort
+
+**The pattern** is in tone-8.txt. It gives the chant for each half of a verse: the reciting note, then a `|`, and then the notes of the ending.
+
+    # The eighth psalm tone, with its G ending, adapted for English
+    first:  c | ^d (c) ~c
+    second: c | b c ^a (g) ~g
+
+Build the program, and then run it, from the folder that has this page:
+
+    stet build
+    tmp/main examples/first-verses.txt --syllables examples/first-syllables.txt --pattern examples/tone-8.txt
+
+It prints the choir's copy, which needs a fixed-width font:
 
     Psalm 23
 
@@ -15,61 +38,79 @@ The copy needs a fixed-width font, and begins like this:
            c             | b c    ^a   g
            therefore can | I lack noth-ing.
 
+         c                           | ^d  c
+    B 2  He shall feed me in a green | pas-ture, *
+           c                                | b    c  ^a  g
+           and lead me forth beside the wa- | ters of com-fort.
+
+    Key: | leave the reciting note, ^ accent, ( ) extra note, ~ same syllable
+
+So group A sings "The Lord is my" on c, then "shep" on d and "herd" on c. For the whole psalm, run the same command on psalm-23.txt and syllables.txt.
+
+## The options
+- `--unlisted` prints just the words that the syllable list lacks, for you to hyphenate and add. It's a good first step with a new psalm.
 - `--width N` wraps the verses at N columns, in place of 80.
 - `--only LIST` prints just some of the verses, as in `--only 1-6,13-18`. See [Part of a psalm](#part-of-a-psalm).
-- `--canticle` sings the intonation in every verse. It exits with 2 if the pattern has none.
-- `--unlisted` prints just the words that the syllable list lacks, for you to hyphenate and add. It passes over a half-line whose marks can't be read, says where and why on standard error, and then exits with 1. Otherwise it exits with 0, however many words it prints.
+- `--canticle` sings the [intonation](#the-intonation-and-the-flex) in every verse. It's refused if the pattern has none.
 
-A half-line that can't fit is printed as you typed it, under `!!` and the reason. The exit code is then 1. It's 2 if a file or an option can't be used, and 3 if the copy couldn't be written.
+## When a line can't be pointed
+Each half of a verse is pointed by itself, and is called a *half-line*. One that can't be pointed is *flagged*: it's printed as you typed it, under `!!` and the reason, and the rest of the psalm is still pointed. That happens if it has no words, if a word isn't in the list, if a mark is mistyped, or if its syllables can't fit the ending. The program never guesses at a word. A verse without exactly one `*` is flagged whole.
 
-## The three files
-All are UTF-8 text, with ordinary line endings (LF or CR LF).
+Each flag is repeated on standard error, with its line number, and with `flex`, `first half` or `second half` if the verse has two halves.
 
-**The verses** go one to a line, with or without a number. A first word such as `1000` is taken for the verse's number, so spell out a number that's sung there. A line that begins with `#` is a heading.
+| Exit code | Meaning |
+|-|-|
+| 0 | Nothing was flagged. |
+| 1 | Something was flagged. |
+| 2 | A file or an option can't be used, and no copy was printed. |
+| 3 | The copy couldn't be written. |
 
-    1 The ^Lord is my ^shepherd; * ^therefore can I lack ^nothing.
+`--unlisted` passes over a half-line whose marks can't be read, says where and why on standard error, and then exits with 1. If it passes over none, it exits with 0, however many words it prints.
+
+## Writing the three files
+All three are UTF-8 text, with ordinary line endings (LF or CR LF). A line that begins with `#` is a heading in the verses, and a comment in the other two.
+
+### The verses
+Write one verse on each line, with or without a number such as `4`, `4.`, `4b` or `23:4`. You can use these marks:
 
 | Mark | Meaning |
 |-|-|
 | `*` | The first half ends here. |
-| `†` | The flex ends here, if the pattern has one. |
+| `†` | The [flex](#the-intonation-and-the-flex) ends here, if the pattern has one. |
 | `con^vert` | This syllable is stressed. Only the stresses near an ending matter. |
 | `bless/ed`, `/blessed` | Divide the word only here, whatever the list says. |
 | `\| thy` | Leave the reciting note here: this syllable takes the ending's first note. |
 | `<3>Lord` | This syllable takes the ending's third note. Every note after the pattern's `\|` counts, even a spare one. |
 | `<1-2>Lord` | This syllable takes those notes, apart from any spare ones between them. |
 
-The last three are the editor's placements. A placed syllable needs no stress to take an accented note, and two neighbors placed on one note share it. So placements can rescue a line that's too short or too long for the ending, such as `<1-2>my ^soul`.
+The last three are called *placements*, and they overrule the program's own choice. A placed syllable needs no stress to take an accented note, and two neighbors placed on one note share it. So placements can rescue a line that's too short or too long for the ending, such as `<1-2>my ^soul`.
 
 A mark goes before its syllable, as in `loving-^kindness`. Any but a `|` flags its half-line if it comes straight after a word's last letter, as in `loving^-kindness`.
 
-Punctuation after a space opens the next word. So do apostrophes of any kind and `" “ « ( [`, where only they stand between a hyphen or dash and the word's first letter, as in `evil—| 'tis`. The `|` and any break of the row come before them, and the syllable's notes begin over the first. Other punctuation stays with the word before, as in `evil—”| thou`, and so does an opening sign that's mixed with it, as in `evil—”“| thou`.
+### The syllable list
+The list needs every word that you haven't divided with a slash. Capitals don't matter, and a line may have any number of words. List the parts of a compound such as loving-kindness separately.
 
-**The syllable list** has every word of the verses, in any case, with any number on a line: `shep-herd Lord con-vert`. List the parts of a compound such as loving-kindness separately. A word that's listed with a hyphen inside an Indic conjunct, such as `धर्-म`, isn't found, so list it as `ध-र्म`, or divide it with a slash in the verse. A list with a soft hyphen (U+00AD) in any word is refused, even with `--unlisted`, since the word may look divided when it isn't. In this file and the pattern, a line that begins with `#` is a comment.
+### The pattern
+The pattern needs a `first:` line and a `second:` line. An ending is made of these notes, and has to begin with a plain or an accented one:
 
-**The pattern** gives each half's reciting note, a `|`, and its ending. Name the pitches however you like, but don't begin a name with `#`, or the pattern is refused. A sharp goes after its note, as in `f#`, and a comment needs a line of its own. Any other word after a melody is taken for a note.
+| Note | Kind | It takes |
+|-|-|-|
+| `b` | Plain | One syllable. |
+| `^a` | Accented | One stressed syllable. |
+| `(g)` | Spare | One extra syllable, or else it's left out. Write it twice to allow two. |
+| `~g` | Slurred | One syllable, or else it's sung on the syllable before. |
 
-    first:  c | ^d (c) ~c
-    second: c | b c ^a (g) ~g
-
-| Note | It takes |
-|-|-|
-| `b` | One syllable. |
-| `^a` | One stressed syllable. This is an accented note. |
-| `(g)` | One spare syllable, or else it's left out. Write it twice to allow two. |
-| `~g` | One syllable, or else it's slurred onto the syllable before. |
-
-Some keyboards give a look-alike in place of a sign. A pattern is refused if a melody or the intonation has any of `ˆ ˜ ∼ ＾ ～ （ ）` (U+02C6, U+02DC, U+223C, U+FF3E, U+FF5E, U+FF08, U+FF09), and you're told which sign to type. Only these are caught, so any other look-alike becomes part of a pitch's name. Comments may have them.
+Name the pitches however you like, but don't begin a name with `#`, or the pattern is refused. A sharp goes after its note, as in `f#`, and a comment needs a line of its own. Any other word after a melody is taken for a note.
 
 The program works backward from the last syllable. Among the notes that leave the rest singable, each syllable takes an accented note if it can, a spare note only if it must, and otherwise the latest.
 
 ## The intonation and the flex
-A pattern may have either of two more lines, once each and in any order:
+The *intonation* is a few notes that open a psalm and lead to the reciting note. The *flex* is a short extra ending, which gives a pause in a long first half. A pattern may have a line for each, once and in any order, as tone-8-full.txt does:
 
     intonation: g a
     flex:       c | ^c (a) ~a
 
-With these verses:
+With the verses in psalm-117.txt:
 
     # Psalm 117
     1 O praise the ^Lord, all ye ^heathen; * ^praise him, all ye ^nations.
@@ -135,55 +176,39 @@ prints this, and then the key:
 
 A list in any other form is refused, and so is a range that runs backward, or an item that covers no verse of the file. The item is quoted, nothing is printed, and the exit code is 2. A range may run past the last verse.
 
-## What's proved
-The proofs cover choosing the verses and giving each syllable its notes. Reading the files and the options, and printing the copy and its flags, are [only tested](#whats-only-tested). So "typed" here means a line as it was read, with its spacing tidied and its invisible characters dropped. The proofs don't rule out a crash, or a run that never ends.
+## Rare cases
+- **Verse numbers.** A verse's first word is its number, and isn't sung, if it's made of the digits 0 to 9, perhaps with dots, colons and a final a, b or c. So spell out a number such as `1000` if it's sung there. A verse that begins with `4d`, `4)` or `⁴` has no number, and `--only` always keeps it.
+- **Punctuation between words.** Punctuation after a space opens the next word. So do apostrophes of any kind and `" “ « ( [`, where only they stand between a hyphen or dash and the word's first letter, as in `evil—| 'tis`. The `|` and any break of the row come before them, and the syllable's notes begin over the first. Other punctuation stays with the word before, as in `evil—”| thou`, and so does an opening sign that's mixed with it, as in `evil—”“| thou`.
+- **A mark between two punctuation marks** goes to the next word, so `sons'^—is` stresses "is".
+- **A slash beside an apostrophe** divides the word just where you typed it, so `ev/'ry` becomes `ev-'ry`, and `ev'/ry` becomes `ev'-ry`. Slashes with no letter between them divide it once, at the first.
+- **Soft hyphens.** A list with a soft hyphen (U+00AD) in any word is refused, even with `--unlisted`, since the word may look divided when it isn't.
+- **Look-alike signs.** Some keyboards give a look-alike in place of a sign. A pattern is refused if a melody or the intonation has any of `ˆ ˜ ∼ ＾ ～ （ ）` (U+02C6, U+02DC, U+223C, U+FF3E, U+FF5E, U+FF08, U+FF09), and you're told which sign to type. Only these are caught, so any other look-alike becomes part of a pitch's name. Comments may have them.
+- **Indic conjuncts.** A word that's listed with a hyphen inside a conjunct, such as `धर्-म`, isn't found. List it as `ध-र्म`, or divide it with a slash in the verse.
+- **The Turkish `İ`** doesn't match `i`, so `İsrail` isn't found under `is-ra-il`.
 
-**`--only`**
-- It keeps the headings, the verses with no number, and the verses whose number you asked for. It keeps nothing else, and keeps each once, in the file's order. The rules below are about what's kept.
-- A list that's written correctly is refused if one of its numbers or ranges covers no verse. Otherwise it's accepted, and keeps at least one verse.
-- The group that's chosen to begin is the one that the first kept verse has in the full copy. Later verses may not keep theirs.
+NOTES.md has the remaining small rules.
 
-**Verses**
-- The verses and headings keep their order, with none lost, and the verses are assigned to the two groups in turn.
-- The text before a verse's `*` is pointed to the first melody, and the text after it to the second. A verse without exactly one `*` is flagged whole.
-- If the pattern has a flex, the text before a `†` in the first half is pointed to it instead, and each stretch is a half-line of its own. A first half with several `†`, or a second with any, is then flagged whole.
-- Only a first word made of the digits 0 to 9, dots and colons, and perhaps a final a, b or c, is taken for a verse's number. So a verse that begins with `4d`, `4)` or `⁴` has no number, and `--only` always keeps it.
+## How far you can trust it
+A rule that's *proved* has been checked by the compiler for every possible input. One that's *tested* has been tried on examples, so a rare mistake could remain.
 
-**Words and marks**
-- A pointed half-line's syllables add up to what was typed, less its marks and spare spaces.
-- A word with slashes is divided just where they were typed between its letters, so `ev/'ry` becomes `ev-'ry`, and `ev'/ry` becomes `ev'-ry`. Slashes with no letter between them divide it once, at the first, and each of its syllables has a letter.
-- Any other word is divided as the list says, and no syllable is empty. That a listed syllable has a letter is checked as the list is read.
-- Where only apostrophes and `" “ « ( [` stand between a hyphen or dash and a word, they're all in that word's first syllable. That the copy then puts its `|`, its notes and the ends of its rows between syllables is only tested.
-- Each stress and placement goes to the syllable that has the next letter after it, and no syllable gets one that wasn't typed.
-- A `^`, `/` or `<…>` that's typed straight after a letter, or with only other marks between, never goes to another word. One that's typed after punctuation can, as in `sons'^—is`.
+The proofs cover the middle of the job, which is choosing the verses and giving each syllable its notes. Reading your files and printing the copy are only tested, so "your text" below means a line as it was read, with its spacing tidied and its invisible characters dropped. The proofs also don't rule out a crash, or a run that never ends.
 
-**The intonation**
-- Only the first half-line of a verse that's due an intonation gets one. It gets every step, in order, one to a syllable from its first.
-- The intonation is dropped, whole, if that half-line is flagged or you placed one of those syllables, and never otherwise.
+### What's proved
+- **No verse is lost.** The verses and headings keep their order, and the groups take turns. Each half-line gets its own melody.
+- **No word is lost or added.** A pointed half-line has just your text, less its marks and spare spaces. A flagged one keeps its text as it is.
+- **Words are divided as you asked,** by your slashes or else by the list. A slash never leaves a syllable without a letter. The signs that [open a word after a dash](#rare-cases) stay in its first syllable.
+- **Marks stay where you put them.** Each stress and placement goes to the syllable of the next letter. A `^`, `/` or `<…>` straight after a letter never goes to another word.
+- **Every syllable is sung once, in order.** Only a spare note of the ending is ever left out, and two syllables share a note of it only if you placed both there.
+- **Stresses and placements are obeyed.** A syllable starts on an accented note only if you stressed or placed it. A placed syllable gets the notes that you gave it, apart from spare ones inside a range.
+- **A half-line is flagged only if it must be.** If its `*`, `†`, marks and words are in order, it's flagged only when these rules leave no way to sing it, with any intonation that's due.
+- **An intonation is sung whole or not at all,** and only at the start of a verse that's due one. It's dropped only if that half-line is flagged, or you placed a syllable that it would take.
+- **`--only` keeps just the verses that you asked for,** with the headings and any verses that have no number. A well-formed list is refused just when a number or range in it covers no verse. The group that's chosen to begin is the one that the first kept verse has in the full copy.
+- **If `--unlisted` finds nothing to report,** the list has every word that those verses need.
 
-**The fit,** of all the syllables that aren't intoned
-- Each syllable is sung once and in order, and no plain or accented note is left out. Two syllables share a note of the ending only if both were placed there.
-- A syllable that starts on an accented note is marked as stressed, or was placed there.
-- Every placed syllable is on the notes that it was given.
-- A syllable of the ending gets its own notes in order, and then any slurred notes that come before the next syllable's. A placement such as `<1-3>` skips the spare notes inside it. Only a spare note of the ending is ever left unsung.
+### What's only tested
+- Reading the files and the options is only tested. That includes recognizing headings, verse numbers, letters and punctuation, looking a word up in the list, and comparing the numbers of `--only`.
+- So is the choice of the best fit, when there are several. A test compares it with a slow method that tries them all.
+- So is printing the copy from the chosen verses and their notes. A test makes up psalms and chants at random, and proofreads every word, group letter and note of each copy.
+- So are the reasons given for flags, the words that `--unlisted` prints, and the exit codes.
 
-**Flags**
-- Apart from the rules for `*` and `†` above, a half-line is flagged only if:
-  - its marks break a rule in NOTES.md, or a `<…>` doesn't name notes
-  - it has no words, or a word with no slash isn't found in the list
-  - or there's no way to fit it by the rules above, after any intonation that it has to sing.
-- If its marks and words are in order, it's flagged for lack of room when it fits without its intonation but not with it, and never otherwise.
-- A flagged half-line keeps the text that it was given.
-
-**`--unlisted`**
-- If it finds no word to print and no half-line to pass over, then every half-line's marks can be read, and each of its words has a slash or is found in the list.
-
-## What's only tested
-- Reading the three files, refusing a soft hyphen in the list, looking a word up in the list, and recognizing a heading or a verse's number. The proofs also take on trust where each character ends, with its accents, and which characters count as letters, apostrophes, dashes and opening signs.
-- Reading and joining the lists of `--only`, finding a verse's last run of digits, and comparing two numbers. Also, that the copy is made from the lines that were kept, and begins with the group that was chosen. A test draws psalms and lists, and checks the copy, the flags and `--unlisted`.
-- Which fit is chosen when there are several. It's compared with a model that tries them all.
-- Printing the copy. A test draws psalms, melodies, intonations, flexes and widths at random, and proofreads the result. Every word, digit, hyphen, `†`, verse number, heading and group letter has to be there in order, with nothing else. Each syllable's notes have to begin in its column, and a row may be too wide only if it can't be split.
-- The other reasons given for flags, the half-line that each is said to be in, which words and half-lines `--unlisted` prints, and the exit codes.
-
-## What's checked as it runs
-- That a melody has one reciting note, an ending that begins with a plain or accented note, and no pitch that begins with `#` or has one of the seven look-alikes. Likewise, that a flex has the first half's reciting note, and that an intonation has steps, made only of such pitches. A pattern that doesn't is refused.
+The rules for writing a pattern, and the rule that each syllable in the list has a letter, are checked on every run. A file that breaks one is refused.

@@ -75,11 +75,21 @@ fn example(name: Str) -> Text {
 }
 
 test "each example gives its copy" with scenarios {
-  (verses, pattern, options, expected) = each(
-    ("psalm-23.txt", "tone-8.txt", "", "psalm-23-pointed.txt"),
-    ("psalm-117.txt", "tone-8-full.txt", "", "psalm-117-pointed.txt"),
-    ("psalm-23.txt", "tone-8-full.txt", "--only 2,5-6", "psalm-23-only.txt"),
+  (verses, list, pattern, options, expected) = each(
+    ("first-verses.txt", "first-syllables.txt", "tone-8.txt", "", "first-pointed.txt"),
+    ("psalm-23.txt", "syllables.txt", "tone-8.txt", "", "psalm-23-pointed.txt"),
+    ("psalm-117.txt", "syllables.txt", "tone-8-full.txt", "", "psalm-117-pointed.txt"),
+    ("psalm-23.txt", "syllables.txt", "tone-8-full.txt", "--only 2,5-6", "psalm-23-only.txt"),
   )
-  expect run_point(example(verses), options, example("syllables.txt"), example(pattern))
+  expect run_point(example(verses), options, example(list), example(pattern))
     == CommandResult { stdout: example(expected) }
+}
+
+const readme: Str = embed "../README.md"
+
+test "README.md shows each file of its first example whole" {
+  name = each("first-verses.txt", "first-syllables.txt", "tone-8.txt", "first-pointed.txt")
+  file = example(name)
+  indented = file.lines().map(line => if line.is_empty() { Text("") } else { "    {line}" })
+  expect readme.contains("\n\n{indented.join("\n")}\n\n")
 }
