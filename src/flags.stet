@@ -1,4 +1,4 @@
-// Words a psalm's problems for standard error.
+// Turns a psalm's problems into messages for standard error.
 import ./problems { Problem }
 import ./psalm { Entry }
 import ./splitting { Role }

@@ -1,13 +1,10 @@
 // Points a file of verses, and shares them between the two groups.
 import ./input { Line }
-import ./marked_text
 import ./pattern { Pattern, Step }
 import ./pointing { Outcome }
 import ./splitting { Piece, Role }
 import ./syllable_list { SyllableList }
-import ./syllables
 import ./verse_file
-import ./words
 
 pub type Group = a | b
 

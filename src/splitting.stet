@@ -13,8 +13,8 @@ pub table Role | prefix: Str     | suffix: Str {
   second       | "second half: " | ""
 }
 
-// A piece is one half-line, or else a verse or a half with the wrong number of *s or †s. That is
-// flagged whole, but its words can still be read from the stretches between those signs.
+// A piece is one half-line, or else a verse or a half with the wrong number of *s or †s. Such a one
+// is flagged whole, but its words can still be read from the stretches between those signs.
 pub type Form = half_line(read Melody) | misdivided(problem: Problem, stretches: List<Str>)
 
 pub data Piece { role: Role, typed: Str, form: Form }
